@@ -1,0 +1,90 @@
+import ./messages { Answer, TrialId }
+
+// Trial 1 of dns is under way on the first of two routers.
+fn rolling() -> Controller {
+  var controller = Controller.new(Settings { routers: 2, limit: 10s })
+  expect controller.tick(0s) is none
+  controller.start(:dns, 0s)
+  expect controller.tick(0s) == offer(0, 1)
+  controller
+}
+
+fn offer(router: Size, trial: TrialId) -> Request {
+  Request { router, trial, ask: :offer(:dns, 10s) }
+}
+
+// Gives the controller a report at 1ms, and returns what it then sends.
+fn Controller.hear(edit self, router: Size, trial: TrialId, answer: Answer) -> Request? {
+  @receive(Report { router, trial, answer }, 1ms)
+  @tick(1ms)
+}
+
+test "each router in turn is offered a trial, probed and confirmed" {
+  var controller = rolling()
+  expect controller.hear(0, 1, :started) == Request { router: 0, trial: 1, ask: :probe }
+  expect controller.hear(0, 1, :reachable) == Request { router: 0, trial: 1, ask: :confirm }
+  expect controller.hear(0, 1, :kept) == offer(1, 2)
+  expect controller.hear(1, 2, :started)?.ask == :probe
+  expect controller.hear(1, 2, :reachable)?.ask == :confirm
+  expect controller.hear(1, 2, :kept) is none
+  expect controller.saved.done == 2 and controller.wake_at() is none
+}
+
+test "a repeated answer doesn't stand in for the probe's" {
+  var controller = rolling()
+  _ = controller.hear(0, 1, :started)
+  expect controller.hear(0, 1, :started) is none
+  expect controller.tick(2s)?.ask == :probe
+}
+
+test "a report from another router or about another trial changes nothing" {
+  var controller = rolling()
+  (router, trial) = each((1, 1), (0, 2))
+  expect controller.hear(router, trial, each(Answer.all)) is none
+  expect controller == rolling()
+}
+
+test "a request is repeated until patience runs out, and then the outcome is unknown" {
+  var controller = rolling()
+  for second in 1..30 {
+    expect controller.wake_at() == second * 1s
+    expect controller.tick(second * 1s) == offer(0, 1)
+  }
+
+  expect controller.tick(30s) is none
+  expect controller.saved.hold == :unknown
+}
+
+test "a hold outlasts late reports and a crash, until the operator retries with a new trial" {
+  var controller = rolling()
+  _ = controller.hear(0, 1, :kept)
+  reason = each(Hold.all)
+  _ = if reason == :reverted { controller.hear(1, 2, :reverted) } else { controller.tick(1m) }
+  expect controller.hear(1, 2, each(Answer.all)) is none
+
+  controller = Controller.boot(controller.settings, controller.saved, 0s)
+  expect controller.tick(0s) is none
+  expect controller.saved.hold == reason and controller.saved.done == 1
+
+  controller.retry(0s)
+  expect controller.tick(0s) == offer(1, 3)
+}
+
+test "after a crash the controller asks about the same trial, and checks the link again" {
+  var controller = rolling()
+  _ = controller.hear(0, 1, :started)
+  _ = controller.hear(0, 1, :reachable)
+  controller = Controller.boot(controller.settings, controller.saved, 0s)
+  expect controller.tick(0s) == offer(0, 1)
+  if each(true, false) {
+    expect controller.hear(0, 1, :started)?.ask == :probe
+  } else {
+    expect controller.hear(0, 1, :kept) == offer(1, 2)
+  }
+}
+
+test "a retry does nothing unless the rollout is held" {
+  var controller = rolling()
+  controller.retry(1s)
+  expect controller == rolling()
+}
