@@ -1,0 +1,127 @@
+// The controller, the routers and every message that has been sent between them.
+//
+// Each method is one thing that can happen. A message is never removed, so the caller may deliver
+// it late, many times or never. It may also fire any timer and crash any node at any point. So the
+// claims on Fleet hold for every run, whatever the network and the clocks do.
+import ./configs { Config, link }
+import ./controller { Controller, Settings }
+import ./messages { Report, Request }
+import ./router { Router }
+
+pub type Fleet {
+  pub readonly controller: Controller,
+  pub readonly routers: List<Router>,
+  pub readonly requests: List<Request>,
+  pub readonly reports: List<Report>,
+}
+  claim @routers.size == @controller.settings.routers and @controller.saved.done <= @routers.size
+
+  // No router ever keeps a configuration that cuts its link.
+  claim every index, node in @routers { link(node.saved.confirmed, index) == :open }
+
+  // Every router that the controller counts as done has the change, and is running it.
+  claim every index, node in @routers {
+    if index < @controller.saved.done {
+      node.saved.confirmed == @controller.saved.config and node.trial is none
+    }
+  }
+
+  // The rest are the reasons why those two go on being true.
+  claim every node in @routers { agrees_with(node, @controller.saved) }
+  claim every request in @requests { is_safe(request, @routers, @controller.saved) }
+  claim every report in @reports { is_true(report, @routers) }
+  claim if @controller.is_rolling() and @controller.stage == :confirming {
+    was_probed(@routers, @controller.saved.done, @controller.saved.trial)
+  }
+
+// A router knows of no trial that the controller hasn't begun, and the latest trial is of the
+// rollout's configuration.
+spec fn agrees_with(node: Router, rollout: controller.Saved) -> Bool {
+  if node.saved.newest_trial != rollout.trial { return node.saved.newest_trial < rollout.trial }
+  if node.trial is some(trial) { return trial.config == rollout.config }
+  not node.saved.was_kept or node.saved.confirmed == rollout.config
+}
+
+// The trial is over for good, or else it's running on a link that works both ways.
+spec fn was_probed(routers: [Router], index: Size, trial: Int) -> Bool {
+  node = routers.get(index) else return false
+  if trial != node.saved.newest_trial { return trial < node.saved.newest_trial }
+  running = node.trial else return true
+  link(running.config, index) == :open
+}
+
+// The request would do no harm if it arrived now.
+spec fn is_safe(request: Request, routers: [Router], rollout: controller.Saved) -> Bool {
+  node = routers.get(request.router) else return false
+  match request.ask {
+    :offer(config, _) => request.trial <= rollout.trial
+      and (request.trial < rollout.trial or config == rollout.config)
+      and (request.router >= rollout.done or request.trial <= node.saved.newest_trial)
+    :probe => true
+    :confirm => was_probed(routers, request.router, request.trial)
+  }
+}
+
+// What the report says still holds, unless its router has gone on to a newer trial.
+spec fn is_true(report: Report, routers: [Router]) -> Bool {
+  node = routers.get(report.router) else return false
+  if report.trial != node.saved.newest_trial { return report.trial < node.saved.newest_trial }
+  match report.answer {
+    :started => true
+    :reachable => was_probed(routers, report.router, report.trial)
+    :kept => node.saved.was_kept
+    :reverted => not node.saved.was_kept and node.trial is none
+  }
+}
+
+pub fn Fleet.new(settings: Settings) -> Fleet {
+  Fleet {
+    controller: Controller.new(settings),
+    routers: List.filled(settings.routers, Router.boot(router.Saved {})),
+    requests: [],
+    reports: [],
+  }
+}
+
+pub fn Fleet.start(edit self, config: Config, now: Duration) { @controller.start(config, now) }
+pub fn Fleet.retry(edit self, now: Duration) { @controller.retry(now) }
+
+// Returns the index in `requests` of what the controller sent, if it sent anything.
+pub fn Fleet.tick_controller(edit self, now: Duration) -> Size? {
+  @requests.push(try @controller.tick(now))
+  @requests.size - 1
+}
+
+pub fn Fleet.tick_router(edit self, index: Size, now: Duration) { @routers[index].tick(now) }
+
+pub type Delivery =
+  | unheard  // The router's configuration blocked the request.
+  | ignored
+  | answer_blocked          // The router acted on it, but its configuration blocked the answer.
+  | answered(report: Size)  // an index in `reports`
+
+pub fn Fleet.deliver_request(edit self, message: Size, now: Duration) -> Delivery {
+  request = @requests[message]
+  edit node = @routers[request.router]
+  if not link(node.running(), request.router).can_hear { return :unheard }
+  answer = node.receive(request, now) else return :ignored
+  if not link(node.running(), request.router).can_send { return :answer_blocked }
+
+  @reports.push(Report { router: request.router, trial: request.trial, answer })
+  :answered(@reports.size - 1)
+}
+
+pub fn Fleet.deliver_report(edit self, message: Size, now: Duration) {
+  @controller.receive(@reports[message], now)
+}
+
+// A node that crashes comes back with nothing but what it saved. A crash partway through a step
+// needs no method of its own. Before the save, it's as if the request had been lost, and after the
+// save, as if the answer had.
+pub fn Fleet.restart_router(edit self, index: Size) {
+  @routers[index] = Router.boot(@routers[index].saved)
+}
+
+pub fn Fleet.restart_controller(edit self, now: Duration) {
+  @controller = Controller.boot(@controller.settings, @controller.saved, now)
+}

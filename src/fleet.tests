@@ -1,0 +1,108 @@
+// These tests play the network by hand, to reach the exact orders of events that are dangerous.
+
+fn fleet_rolling(config: Config, routers: Size = 1) -> Fleet {
+  var fleet = Fleet.new(Settings { routers, limit: 10s })
+  fleet.start(config, 0s)
+  fleet
+}
+
+fn Fleet.send(edit self, now: Duration) -> Size {
+  @tick_controller(now) else panic("nothing is due")
+}
+
+// Delivers a request, and its answer if one gets out.
+fn Fleet.relay(edit self, request: Size, now: Duration) {
+  if @deliver_request(request, now) is :answered(report) { @deliver_report(report, now) }
+}
+
+// Runs on a perfect network, for as long as the controller has something to send right now.
+fn Fleet.settle(edit self, now: Duration) {
+  while @tick_controller(now) is some(request) { @relay(request, now) }
+}
+
+// Gets the trial as far as its confirmation, and returns that without delivering it.
+fn Fleet.withhold_confirmation(edit self) -> Size {
+  for _ in 0..2 { @relay(@send(0s), 0s) }
+  confirmation = @send(0s)
+  expect @requests[confirmation].ask == :confirm
+  confirmation
+}
+
+fn Fleet.running(self) -> List<Config> { @routers.map(node => node.running()) }
+
+test "a harmless change reaches every router" {
+  var fleet = fleet_rolling(:dns, routers: 3)
+  fleet.settle(0s)
+  expect fleet.controller.saved.done == 3
+  expect fleet.running() == [:dns, :dns, :dns]
+}
+
+test "a link that's cut in either direction is never confirmed, and the rollout is held" {
+  config = each(Config.shutdown, Config.firewall, Config.gateway)
+  var fleet = fleet_rolling(config, routers: 2)
+  for second in 0..10 { fleet.settle(second * 1s) }
+  expect fleet.running() == [config, :factory]
+  expect fleet.requests.all(request => request.ask != :confirm)
+
+  fleet.tick_router(0, 10s)
+  expect fleet.running() == [:factory, :factory]
+  fleet.settle(10s)
+  expect fleet.controller.saved.hold == :reverted
+}
+
+test "a straggling confirmation doesn't revive its expired trial" {
+  var fleet = fleet_rolling(:dns)
+  straggler = fleet.withhold_confirmation()
+  fleet.relay(straggler, 10s)
+  expect fleet.running() == [:factory]
+  expect fleet.controller.saved.hold == :reverted
+}
+
+test "a straggling confirmation doesn't approve a newer trial that cuts the link" {
+  var fleet = fleet_rolling(:dns)
+  straggler = fleet.withhold_confirmation()
+  fleet.start(:gateway, 20s)
+  fleet.settle(20s)
+  expect fleet.running() == [:gateway]
+
+  expect fleet.deliver_request(straggler, 21s) == :ignored
+  fleet.tick_router(0, 30s)
+  expect fleet.running() == [:factory]
+}
+
+test "a change that was kept isn't counted until the router's report arrives" {
+  var fleet = fleet_rolling(:dns, routers: 2)
+  _ = fleet.deliver_request(fleet.withhold_confirmation(), 0s)
+  fleet.settle(30s)
+  expect fleet.controller.saved.hold == :unknown and fleet.controller.saved.done == 0
+  expect fleet.running() == [:dns, :factory]
+
+  fleet.retry(1m)
+  fleet.settle(1m)
+  expect fleet.controller.saved.done == 2
+}
+
+test "either node may crash just before or just after the confirmation arrives" {
+  var fleet = fleet_rolling(:dns)
+  confirmation = fleet.withhold_confirmation()
+  has_arrived = each(true, false)
+  router_crashes = each(true, false)
+  if has_arrived { _ = fleet.deliver_request(confirmation, 0s) }
+  if router_crashes { fleet.restart_router(0) } else { fleet.restart_controller(0s) }
+
+  fleet.settle(2s)
+  if router_crashes and not has_arrived {
+    expect fleet.running() == [:factory] and fleet.controller.saved.hold == :reverted
+  } else {
+    expect fleet.running() == [:dns] and fleet.controller.saved.done == 1
+  }
+}
+
+test "replaying every old message undoes nothing" {
+  var fleet = fleet_rolling(:dns, routers: 2)
+  fleet.settle(0s)
+  fleet.start(:ntp, 1s)
+  fleet.settle(1s)
+  for request in 0..fleet.requests.size { fleet.relay(request, 2s) }
+  expect fleet.running() == [:ntp, :ntp]
+}
