@@ -97,7 +97,7 @@ pub fn Fleet.tick_router(edit self, index: Size, now: Duration) { @routers[index
 pub type Delivery =
   | unheard  // The router's configuration blocked the request.
   | ignored
-  | answer_blocked          // The router acted on it, but its configuration blocked the answer.
+  | answer_blocked(Report)  // The router acted on it, but its configuration blocked the answer.
   | answered(report: Size)  // an index in `reports`
 
 pub fn Fleet.deliver_request(edit self, message: Size, now: Duration) -> Delivery {
@@ -105,9 +105,10 @@ pub fn Fleet.deliver_request(edit self, message: Size, now: Duration) -> Deliver
   edit node = @routers[request.router]
   if not link(node.running(), request.router).can_hear { return :unheard }
   answer = node.receive(request, now) else return :ignored
-  if not link(node.running(), request.router).can_send { return :answer_blocked }
+  report = Report { router: request.router, trial: request.trial, answer }
+  if not link(node.running(), request.router).can_send { return :answer_blocked(report) }
 
-  @reports.push(Report { router: request.router, trial: request.trial, answer })
+  @reports.push(report)
   :answered(@reports.size - 1)
 }
 

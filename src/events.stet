@@ -1,0 +1,26 @@
+// What an onlooker sees during a simulated run.
+import ./configs { Config }
+import ./controller { Hold }
+import ./messages { Report, Request }
+
+pub type Message = request(Request) | report(Report)
+
+pub table Drop | reason: Str {
+  lost         | "lost"
+  blocked      | "blocked by the router's configuration"
+}
+
+pub type Event =
+  | rollout_started(Config)
+  | retried(router: Size)
+  | sent(Message)
+  | arrived(Message)
+  | dropped(Message, Drop)
+  | trial_started(router: Size, trial: Int, config: Config)
+  | trial_kept(router: Size, trial: Int, running: Config)
+  | trial_reverted(router: Size, trial: Int, running: Config)
+  | moved_on(from: Size)
+  | held(at: Size, Hold)
+  | rollout_finished(Config)
+
+pub data Entry { at: Duration, event: Event }

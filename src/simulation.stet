@@ -1,0 +1,199 @@
+// Runs a fleet in simulated time. This module only chooses what happens next, from a seed, and
+// describes what it sees. The nodes' rules and the fleet decide what comes of it.
+import random { Rng }
+import ./configs { Config }
+import ./controller { Hold, Settings }
+import ./events { Entry, Event, Message }
+import ./fleet { Fleet }
+import ./network { Network }
+import ./router { Router }
+
+pub data Scenario {
+  configs: List<Config>,  // The operator rolls these out, one after another.
+  retries: Size,          // how many times the operator retries at each router before giving up
+  settings: Settings,
+  network: Network,
+  seed: Int,
+}
+
+// How a rollout was left.
+pub data Outcome { config: Config, done: Size, hold: Hold? }
+
+type Action =
+  | deliver_request(message: Size)
+  | deliver_report(message: Size)
+  | router_timer(router: Size)
+  | operator
+
+// `order` breaks ties, so that a seed always gives the same run.
+data Planned { at: Duration, order: Int, action: Action }
+
+fn is_sooner(a: Planned, b: Planned) -> Bool { (a.at, a.order) < (b.at, b.order) }
+
+pub type Simulation {
+  scenario: Scenario,
+  rng: Rng,
+  pub readonly fleet: Fleet,
+  pub readonly outcomes: List<Outcome> = [],
+  now: Duration = 0s,
+  agenda: Heap<Planned> = Heap(),
+  planned_count: Int = 0,
+  retries_used: Size = 0,
+  unread: Deque<Entry> = Deque(),
+}
+
+pub fn Simulation.new(take scenario: Scenario) -> Simulation {
+  rng = random.new(scenario.seed)
+  fleet = Fleet.new(scenario.settings)
+  var simulation = Simulation { scenario, rng, fleet }
+  simulation.start_next_rollout()
+  simulation
+}
+
+// Returns the next thing that happens, or none once every timer and message is spent.
+pub fn Simulation.next(edit self) -> Entry? {
+  while @unread.is_empty() {
+    if not @step() { return none }
+  }
+
+  @unread.pop_front()
+}
+
+// Returns false if there's nothing left to do.
+fn Simulation.step(edit self) -> Bool {
+  if @fleet.controller.wake_at() is some(at) and at <= (@agenda.peek()?.at else at) {
+    @now = at
+    @wake_controller()
+    return true
+  }
+
+  planned = @agenda.pop(is_sooner) else return false
+  @now = planned.at
+  match planned.action {
+    :deliver_request(message) => @deliver_request(message)
+    :deliver_report(message) => @deliver_report(message)
+    :router_timer(index) => @wake_router(index)
+    :operator => @operate()
+  }
+
+  true
+}
+
+fn Simulation.plan(edit self, delay: Duration, action: Action) {
+  @agenda.push(Planned { at: @now + delay, order: @planned_count, action }, is_sooner)
+  @planned_count += 1
+}
+
+fn Simulation.note(edit self, event: Event) { @unread.push_back(Entry { at: @now, event }) }
+
+// Long enough to outlast a trial and the controller's patience, and to land in a later trial.
+fn Simulation.long_time(self) -> Duration { @scenario.settings.patience() * 2 }
+
+fn Simulation.send(edit self, message: Message, delivery: Action) {
+  @note(:sent(message))
+  straggler_delay = @long_time()
+  delays = @scenario.network.delays(edit @rng, straggler_delay)
+  if delays.is_empty() { @note(:dropped(message, :lost)) }
+  for delay in delays { @plan(delay, delivery) }
+}
+
+fn Simulation.wake_controller(edit self) {
+  before = @fleet.controller.saved
+  if @fleet.tick_controller(@now) is some(message) {
+    @send(:request(@fleet.requests[message]), :deliver_request(message))
+  }
+
+  @watch_controller(before)
+}
+
+fn Simulation.deliver_report(edit self, message: Size) {
+  before = @fleet.controller.saved
+  @note(:arrived(:report(@fleet.reports[message])))
+  @fleet.deliver_report(message, @now)
+  @watch_controller(before)
+}
+
+// Notes how the rollout has changed, and calls the operator if it has stopped.
+fn Simulation.watch_controller(edit self, before: controller.Saved) {
+  after = @fleet.controller.saved
+  if after == before { return }
+
+  if after.done != before.done {
+    @retries_used = 0
+    @note(:moved_on(before.done))
+  }
+
+  if @fleet.controller.is_rolling() { return }
+  @note(
+    if after.hold is some(hold) { :held(after.done, hold) } else { :rollout_finished(after.config) }
+  )
+  @plan(@scenario.settings.limit, :operator)
+}
+
+fn Simulation.wake_router(edit self, index: Size) {
+  before = @fleet.routers[index]
+  @fleet.tick_router(index, @now)
+  @watch_router(index, before)
+}
+
+fn Simulation.deliver_request(edit self, message: Size) {
+  request = @fleet.requests[message]
+  @wake_router(request.router)  // A timer that's due at this very moment goes first.
+
+  before = @fleet.routers[request.router]
+  delivery = @fleet.deliver_request(message, @now)
+  @note(
+    if delivery == :unheard {
+      :dropped(:request(request), :blocked)
+    } else {
+      :arrived(:request(request))
+    }
+  )
+  @watch_router(request.router, before)
+
+  match delivery {
+    :unheard | :ignored => {}
+    :answer_blocked(report) => @note(:dropped(:report(report), :blocked))
+    :answered(report) => @send(:report(@fleet.reports[report]), :deliver_report(report))
+  }
+}
+
+// Notes how a router has changed, and sets its timer if it has begun a trial.
+fn Simulation.watch_router(edit self, index: Size, before: Router) {
+  after = @fleet.routers[index]
+  if before.trial is not none and after.trial is none {
+    ended = before.saved.newest_trial
+    @note(
+      if after.saved.was_kept {
+        :trial_kept(index, ended, after.running())
+      } else {
+        :trial_reverted(index, ended, after.running())
+      }
+    )
+  }
+
+  if after.trial is some(trial) and after.trial != before.trial {
+    @note(:trial_started(index, after.saved.newest_trial, trial.config))
+    @plan(trial.deadline - @now, :router_timer(index))
+  }
+}
+
+// The operator retries a held rollout if any retries are left, and otherwise goes on to the next.
+fn Simulation.operate(edit self) {
+  rollout = @fleet.controller.saved
+  if rollout.hold is not none and @retries_used < @scenario.retries {
+    @retries_used += 1
+    @note(:retried(rollout.done))
+    @fleet.retry(@now)
+  } else {
+    @outcomes.push(Outcome { config: rollout.config, done: rollout.done, hold: rollout.hold })
+    @start_next_rollout()
+  }
+}
+
+fn Simulation.start_next_rollout(edit self) {
+  config = @scenario.configs.get(@outcomes.size) else return
+  @retries_used = 0
+  @note(:rollout_started(config))
+  @fleet.start(config, @now)
+}

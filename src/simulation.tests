@@ -1,0 +1,70 @@
+const perfect = Network { loss: 0, repeat: 0, straggle: 0, delay: 1ms }
+const rough = Network { loss: 30, repeat: 30, straggle: 20, delay: 500ms }
+
+fn scenario(configs: [Config], network: Network = perfect, seed: Int = 1) -> Scenario {
+  Scenario {
+    configs: copy configs,
+    retries: 0,
+    settings: Settings { routers: 4, limit: 10s },
+    network,
+    seed,
+  }
+}
+
+// Runs to the end, and returns all that happened apart from the messages.
+fn Simulation.finish(edit self) -> List<Entry> {
+  var entries = List<Entry>()
+  while @next() is some(entry) {
+    if entry.event is not :sent(_) | :arrived(_) | :dropped(_, _) { entries.push(entry) }
+  }
+
+  entries
+}
+
+fn Simulation.running(self) -> List<Config> { @fleet.routers.map(node => node.running()) }
+
+test "on a perfect network, a router takes three round trips" {
+  var simulation = Simulation(scenario([:dns]))
+  entries = simulation.finish()
+  expect entries[1] == Entry { at: 1ms, event: :trial_started(0, 1, :dns) }
+  expect entries[2] == Entry { at: 5ms, event: :trial_kept(0, 1, :dns) }
+  expect entries[3] == Entry { at: 6ms, event: :moved_on(0) }
+  expect entries.last() == Entry { at: 24ms, event: :rollout_finished(:dns) }
+}
+
+test "a rollout is held at the first router that it cuts off, which reverts at its limit" {
+  var simulation = Simulation(scenario([:dns, :vlan]))
+  entries = simulation.finish()
+  started =
+    entries.first_where(entry => entry.event == :trial_started(2, 7, :vlan)) else panic("no trial")
+  expect entries.has(Entry { at: started.at + 10s, event: :trial_reverted(2, 7, :dns) })
+  expect simulation.outcomes[1] == Outcome { config: :vlan, done: 2, hold: :reverted }
+  expect simulation.running() == [:vlan, :vlan, :dns, :dns]
+}
+
+test "if nothing gets through, the outcome is unknown after each retry" {
+  var simulation =
+    Simulation(Scenario { ..scenario([:dns], Network { ..perfect, loss: 100 }), retries: 1 })
+  expect simulation.finish().map(entry => (entry.at, entry.event)) == [
+    (0s, :rollout_started(:dns)),
+    (30s, :held(0, :unknown)),
+    (40s, :retried(0)),
+    (70s, :held(0, :unknown)),
+  ]
+}
+
+test "with enough retries, a harmless change gets through a rough network" (seed: Int) {
+  var simulation = Simulation(Scenario { ..scenario([:gateway, :dns], rough, seed), retries: 50 })
+  _ = simulation.finish()
+  expect simulation.outcomes.map(outcome => outcome.done) == [0, 4]
+  expect simulation.running() == [:dns, :dns, :dns, :dns]
+}
+
+test "the seed decides the run" {
+  [first, again, other] = [1, 1, 2].map(seed => {
+    var simulation = Simulation(scenario([:dns], rough, seed))
+    simulation.finish()
+  }) else panic("three runs")
+
+  expect first == again and first != other
+}
