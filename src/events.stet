@@ -24,3 +24,5 @@ pub type Event =
   | rollout_finished(Config)
 
 pub data Entry { at: Duration, event: Event }
+
+pub fn Event.is_traffic(self) -> Bool { self is :sent(_) | :arrived(_) | :dropped(_, _) }

@@ -15,7 +15,7 @@ fn scenario(configs: [Config], network: Network = perfect, seed: Int = 1) -> Sce
 fn Simulation.finish(edit self) -> List<Entry> {
   var entries = List<Entry>()
   while @next() is some(entry) {
-    if entry.event is not :sent(_) | :arrived(_) | :dropped(_, _) { entries.push(entry) }
+    if not entry.event.is_traffic() { entries.push(entry) }
   }
 
   entries

@@ -1,0 +1,76 @@
+// These tests run the real main on a simulated machine.
+import server/scenarios { CommandResult, run_command }
+
+const perfect_network = "--loss 0 --repeat 0 --straggle 0 --delay 1ms"
+
+fn with_tool(scene: fn()) { scenarios.run(main, autostart: false, scene) }
+
+test "run tells the story of a rollout that finishes and one that's held" with scenarios {
+  stdout = """
+       0.000s  operator    starts rolling out dns
+       0.001s  router 1    starts trial 1 of dns
+       0.005s  router 1    keeps dns, as trial 1 is confirmed
+       0.006s  controller  hears that router 1 kept the change
+       0.006s  controller  has finished rolling out dns
+      10.006s  operator    starts rolling out shutdown
+      10.007s  router 1    starts trial 2 of shutdown
+      20.007s  router 1    reverts to dns, as trial 2 wasn't confirmed
+      20.008s  controller  HOLDS the rollout: router 1 reverted
+
+    dns: finished on 1 router
+    shutdown: held, because router 1 reverted
+    router 1 runs dns
+
+    """
+  with_tool(() => {
+    expect run_command("run dns shutdown --routers 1 {perfect_network}")
+      == CommandResult { exit_code: 1, stdout }
+  })
+}
+
+test "--quiet shows only how it ended" with scenarios {
+  with_tool(() => {
+    expect run_command("run -q ntp {perfect_network}")
+      == CommandResult { stdout: "ntp: finished on 4 routers\nrouters 1 to 4 run ntp\n" }
+    expect run_command("run -q ntp --loss 100") == CommandResult {
+      exit_code: 1,
+      stdout: "ntp: held, because the outcome at router 1 is unknown\nrouters 1 to 4 run factory\n",
+    }
+  })
+}
+
+test "--messages shows the traffic" with scenarios {
+  with_tool(() => {
+    expect run_command("run -m gateway {perfect_network}").stdout.lines()[1..5] == [
+      `   0.000s  network     "offer" for trial 1, to router 1: sent`,
+      `   0.001s  network     "offer" for trial 1, to router 1: arrived`,
+      `   0.001s  router 1    starts trial 1 of gateway`,
+      `   0.001s  network     "started" for trial 1, from router 1: blocked by the router's configuration`,
+    ]
+  })
+}
+
+test "configs lists every configuration" with scenarios {
+  with_tool(() => {
+    lines = run_command("configs").stdout.lines().map(line => copy line.cut(' ').0)
+    expect lines == ["factory", "dns", "ntp", "shutdown", "firewall", "gateway", "vlan"]
+  })
+}
+
+test "a wrong command line is refused" with scenarios {
+  arguments = each(
+    "run",
+    "run nonsense",
+    "run dns -q -m",
+    "run dns --routers 0",
+    "run dns --loss 101",
+    "run dns --limit 9ms",
+    "run dns --delay 0s",
+    "run dns --retries=-1",
+    "run dns --routers 9223372036854775807",
+  )
+  with_tool(() => {
+    refusal = run_command(arguments)
+    expect refusal.exit_code == 2 and refusal.stdout == ""
+  })
+}
