@@ -3,11 +3,13 @@ import ./configs { Config }
 import ./controller { Hold }
 import ./messages { Report, Request }
 
+pub type Node = controller | router(Size)
 pub type Message = request(Request) | report(Report)
 
 pub table Drop | reason: Str {
   lost         | "lost"
   blocked      | "blocked by the router's configuration"
+  node_down    | "lost, as its receiver is down"
 }
 
 pub type Event =
@@ -22,6 +24,8 @@ pub type Event =
   | moved_on(from: Size)
   | held(at: Size, Hold)
   | rollout_finished(Config)
+  | crashed(Node)
+  | restarted(Node)
 
 pub data Entry { at: Duration, event: Event }
 

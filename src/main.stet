@@ -20,6 +20,7 @@ data Rollout {
   repeat: Percent = 10,   // the chance that it arrives twice
   straggle: Percent = 5,  // the chance that it's up to six limits late
   delay: Delay = 200ms,   // the longest that it takes otherwise
+  crash: Percent = 10,    // each node's chance of a crash in a trial
   seed: Int = 1,          // the same seed gives the same run
 }
 
@@ -39,7 +40,8 @@ Rollout is cli.Cli {
   command as "COMMAND",
   loss as "--loss PERCENT",
   repeat as "--repeat PERCENT",
-  straggle as "--straggle PERCENT"
+  straggle as "--straggle PERCENT",
+  crash as "--crash PERCENT"
 }
 
 Run is cli.Cli { messages as "-m --messages", quiet as "-q --quiet" }
@@ -50,6 +52,7 @@ fn Rollout.scenario(self, configs: [Config]) -> Scenario {
     retries: @retries,
     settings: Settings { routers: @routers, limit: @limit },
     network: Network { loss: @loss, repeat: @repeat, straggle: @straggle, delay: @delay },
+    crash: @crash,
     seed: @seed,
   }
 }

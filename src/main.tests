@@ -1,7 +1,7 @@
 // These tests run the real main on a simulated machine.
 import server/scenarios { CommandResult, run_command }
 
-const perfect_network = "--loss 0 --repeat 0 --straggle 0 --delay 1ms"
+const perfect_network = "--loss 0 --repeat 0 --straggle 0 --delay 1ms --crash 0"
 
 fn with_tool(scene: fn()) { scenarios.run(main, autostart: false, scene) }
 

@@ -2,7 +2,7 @@
 import unicode
 import ./configs { Config }
 import ./controller { Hold }
-import ./events { Entry, Event, Message }
+import ./events { Entry, Event, Message, Node }
 import ./simulation { Outcome, Simulation }
 
 pub fn timeline_line(entry: Entry) -> Text {
@@ -13,6 +13,13 @@ pub fn timeline_line(entry: Entry) -> Text {
 }
 
 fn router_name(index: Size) -> Text { "router {index + 1}" }
+
+fn node_name(node: Node) -> Text {
+  match node {
+    :controller => "controller"
+    :router(index) => router_name(index)
+  }
+}
 
 // Returns who did it, and what they did.
 fn describe(event: Event) -> (Text, Text) {
@@ -31,6 +38,8 @@ fn describe(event: Event) -> (Text, Text) {
     :moved_on(router) => ("controller", "hears that {router_name(router)} kept the change")
     :held(router, hold) => ("controller", "HOLDS the rollout: {describe_hold(router, hold)}")
     :rollout_finished(config) => ("controller", "has finished rolling out {config.name}")
+    :crashed(node) => (node_name(node), "crashes")
+    :restarted(node) => (node_name(node), "restarts")
   }
 }
 

@@ -3,9 +3,9 @@
 import random { Rng }
 import ./configs { Config }
 import ./controller { Hold, Settings }
-import ./events { Entry, Event, Message }
+import ./events { Entry, Event, Message, Node }
 import ./fleet { Fleet }
-import ./network { Network }
+import ./network { Network, Percent, happens, up_to }
 import ./router { Router }
 
 pub data Scenario {
@@ -13,6 +13,7 @@ pub data Scenario {
   retries: Size,          // how many times the operator retries at each router before giving up
   settings: Settings,
   network: Network,
+  crash: Percent,  // the chance in each trial that its router crashes, and that the controller does
   seed: Int,
 }
 
@@ -24,6 +25,8 @@ type Action =
   | deliver_report(message: Size)
   | router_timer(router: Size)
   | operator
+  | crash(Node)
+  | restart(Node)
 
 // `order` breaks ties, so that a seed always gives the same run.
 data Planned { at: Duration, order: Int, action: Action }
@@ -39,6 +42,7 @@ pub type Simulation {
   agenda: Heap<Planned> = Heap(),
   planned_count: Int = 0,
   retries_used: Size = 0,
+  down: Set<Node> = Set(),
   unread: Deque<Entry> = Deque(),
 }
 
@@ -61,7 +65,8 @@ pub fn Simulation.next(edit self) -> Entry? {
 
 // Returns false if there's nothing left to do.
 fn Simulation.step(edit self) -> Bool {
-  if @fleet.controller.wake_at() is some(at) and at <= (@agenda.peek()?.at else at) {
+  wake_at = if @down.has(:controller) { none } else { @fleet.controller.wake_at() }
+  if wake_at is some(at) and at <= (@agenda.peek()?.at else at) {
     @now = at
     @wake_controller()
     return true
@@ -74,6 +79,8 @@ fn Simulation.step(edit self) -> Bool {
     :deliver_report(message) => @deliver_report(message)
     :router_timer(index) => @wake_router(index)
     :operator => @operate()
+    :crash(node) => @crash(node)
+    :restart(node) => @restart(node)
   }
 
   true
@@ -107,8 +114,11 @@ fn Simulation.wake_controller(edit self) {
 }
 
 fn Simulation.deliver_report(edit self, message: Size) {
+  report = @fleet.reports[message]
+  if @down.has(:controller) { return @note(:dropped(:report(report), :node_down)) }
+
   before = @fleet.controller.saved
-  @note(:arrived(:report(@fleet.reports[message])))
+  @note(:arrived(:report(report)))
   @fleet.deliver_report(message, @now)
   @watch_controller(before)
 }
@@ -123,7 +133,7 @@ fn Simulation.watch_controller(edit self, before: controller.Saved) {
     @note(:moved_on(before.done))
   }
 
-  if @fleet.controller.is_rolling() { return }
+  if @fleet.controller.is_rolling() { return @plan_crashes() }
   @note(
     if after.hold is some(hold) { :held(after.done, hold) } else { :rollout_finished(after.config) }
   )
@@ -131,6 +141,7 @@ fn Simulation.watch_controller(edit self, before: controller.Saved) {
 }
 
 fn Simulation.wake_router(edit self, index: Size) {
+  if @down.has(:router(index)) { return }
   before = @fleet.routers[index]
   @fleet.tick_router(index, @now)
   @watch_router(index, before)
@@ -138,6 +149,7 @@ fn Simulation.wake_router(edit self, index: Size) {
 
 fn Simulation.deliver_request(edit self, message: Size) {
   request = @fleet.requests[message]
+  if @down.has(:router(request.router)) { return @note(:dropped(:request(request), :node_down)) }
   @wake_router(request.router)  // A timer that's due at this very moment goes first.
 
   before = @fleet.routers[request.router]
@@ -180,11 +192,14 @@ fn Simulation.watch_router(edit self, index: Size, before: Router) {
 
 // The operator retries a held rollout if any retries are left, and otherwise goes on to the next.
 fn Simulation.operate(edit self) {
+  if @down.has(:controller) { return @plan(@scenario.settings.limit, :operator) }
+
   rollout = @fleet.controller.saved
   if rollout.hold is not none and @retries_used < @scenario.retries {
     @retries_used += 1
     @note(:retried(rollout.done))
     @fleet.retry(@now)
+    @plan_crashes()
   } else {
     @outcomes.push(Outcome { config: rollout.config, done: rollout.done, hold: rollout.hold })
     @start_next_rollout()
@@ -196,4 +211,43 @@ fn Simulation.start_next_rollout(edit self) {
   @retries_used = 0
   @note(:rollout_started(config))
   @fleet.start(config, @now)
+  @plan_crashes()
+}
+
+// This is called as each trial begins. Crashes that were spread over the whole run would nearly all
+// hit routers that have nothing to lose.
+fn Simulation.plan_crashes(edit self) {
+  for node in [Node.controller, Node.router(@fleet.controller.saved.done)] {
+    if happens(edit @rng, @scenario.crash) {
+      delay = @short_or_long(@scenario.network.delay * 3, @scenario.settings.limit)
+      @plan(delay, :crash(node))
+    }
+  }
+}
+
+// A random time that's as likely to be on the one scale as on the other.
+fn Simulation.short_or_long(edit self, short: Duration, long: Duration) -> Duration {
+  longest = if happens(edit @rng, 50) { short } else { long }
+  up_to(edit @rng, longest)
+}
+
+fn Simulation.crash(edit self, node: Node) {
+  if @down.has(node) { return }
+  @down.add(node)
+  @note(:crashed(node))
+  downtime = @short_or_long(@scenario.settings.limit / 2, @long_time())
+  @plan(downtime, :restart(node))
+}
+
+fn Simulation.restart(edit self, node: Node) {
+  @down.swap_remove(node)
+  @note(:restarted(node))
+  match node {
+    :controller => @fleet.restart_controller(@now)
+    :router(index) => {
+      before = @fleet.routers[index]
+      @fleet.restart_router(index)
+      @watch_router(index, before)
+    }
+  }
 }

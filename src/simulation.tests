@@ -7,6 +7,7 @@ fn scenario(configs: [Config], network: Network = perfect, seed: Int = 1) -> Sce
     retries: 0,
     settings: Settings { routers: 4, limit: 10s },
     network,
+    crash: 0,
     seed,
   }
 }
@@ -57,6 +58,33 @@ test "with enough retries, a harmless change gets through a rough network" (seed
   var simulation = Simulation(Scenario { ..scenario([:gateway, :dns], rough, seed), retries: 50 })
   _ = simulation.finish()
   expect simulation.outcomes.map(outcome => outcome.done) == [0, 4]
+  expect simulation.running() == [:dns, :dns, :dns, :dns]
+}
+
+test "a router that crashes in a trial comes back on its confirmed configuration" {
+  var interrupted = 0
+  for seed in 0..20 {
+    var simulation = Simulation(Scenario { ..scenario([:shutdown], perfect, seed), crash: 100 })
+    entries = simulation.finish()
+    for index, entry in entries {
+      if entry.event == :trial_reverted(0, 1, :factory)
+          and entries[index - 1] == Entry { at: entry.at, event: :restarted(:router(0)) } {
+        interrupted += 1
+      }
+    }
+
+    expect simulation.running() == [:factory, :factory, :factory, :factory]
+    expect simulation.outcomes[0].done == 0
+  }
+
+  expect interrupted >= 5
+}
+
+test "with enough retries, a harmless change gets through a crash in every trial" (seed: Int) {
+  var simulation =
+    Simulation(Scenario { ..scenario([:dns], perfect, seed), crash: 100, retries: 100 })
+  _ = simulation.finish()
+  expect simulation.outcomes == [Outcome { config: :dns, done: 4, hold: none }]
   expect simulation.running() == [:dns, :dns, :dns, :dns]
 }
 
