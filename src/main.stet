@@ -1,14 +1,16 @@
 // The command that drives the simulation.
 import cli
 import io
+import ./audit
 import ./configs { Config }
 import ./controller { Limit, Settings }
 import ./narration
 import ./network { Delay, Network, Percent }
-import ./simulation { Scenario, Simulation }
+import ./simulation { Scenario }
 
 const exit_held: u8 = 1
 const exit_output_lost: u8 = 3
+const exit_rule_broken: u8 = 4
 
 // Simulates a controller that rolls out trial configurations to routers, over a bad network.
 data Rollout {
@@ -58,18 +60,19 @@ fn Rollout.scenario(self, configs: [Config]) -> Scenario {
 }
 
 fn run(scenario: Scenario, options: Run) -> u8 {
-  var simulation = Simulation(scenario)
+  var is_held = false
   io.with_stdout(add => {
-    while simulation.next() is some(entry) {
+    ended = audit.play(scenario, entry => {
       is_shown = if entry.event.is_traffic() { options.messages } else { not options.quiet }
       if is_shown { add(narration.timeline_line(entry)) }
-    }
+    })
 
     if not options.quiet { add("\n") }
-    add(narration.summary(simulation))
+    add(narration.summary(ended))
+    is_held = ended.outcomes.any(outcome => outcome.hold is not none)
   })
 
-  if simulation.outcomes.any(outcome => outcome.hold is not none) { exit_held } else { 0 }
+  if is_held { exit_held } else { 0 }
 }
 
 fn perform(rollout: Rollout) -> u8 {
@@ -84,5 +87,13 @@ fn perform(rollout: Rollout) -> u8 {
 
 fn main() -> u8 {
   rollout = cli.read<Rollout>("rollout") catch e { return cli.report(e) }
-  perform(rollout) catch e { io.report(exit_output_lost, "rollout: {e}") }
+  perform(rollout) catch e {
+    match e {
+      io.Error(error) => io.report(exit_output_lost, "rollout: {error}")
+      audit.Breach(breach) => io.report(
+        exit_rule_broken,
+        "rollout: with seed {breach.seed}, a rule was broken at {breach.at}: {breach.rule.wording}",
+      )
+    }
+  }
 }

@@ -1,0 +1,120 @@
+import ./messages { Answer, Ask, Report, TrialId }
+import ./network { Network, Percent }
+
+// These make the lives of trials and messages overlap in every way.
+table Pace | limit: controller.Limit | delay: network.Delay {
+  ties     | 10ms                    | 3ms
+  tight    | 1s                      | 400ms
+  easy     | 10s                     | 200ms
+  hopeless | 1s                      | 5s
+}
+
+type Few = Int where 1 <= it <= 5
+
+test "no scenario breaks a rule" (
+  configs: [Config; 3],
+  routers: Few,
+  retries: Few,
+  pace: Pace,
+  chances: [Percent; 4],
+  seed: Int,
+) {
+  [loss, repeat, straggle, crash_chance] = chances
+  scenario = Scenario {
+    configs: copy configs[..],
+    retries: retries - 1,
+    settings: Settings { routers, limit: pace.limit },
+    network: Network { loss, repeat, straggle, delay: pace.delay },
+    crash: crash_chance,
+    seed,
+  }
+
+  run = play(scenario, _ => {})
+  expect run.outcomes.size == 3
+  expect run.fleet.routers.all(node => node.trial is none)
+}
+
+// The rest show that the audit does notice each kind of breach.
+fn broken_rule(history: [(Duration, Event)]) -> Rule? {
+  var audit = Audit { settings: Settings { routers: 1, limit: 10s }, seed: 0 }
+  {
+    for (at, event) in history { audit.observe(Entry { at, event }) }
+    audit.finish()
+  } catch breach {
+    return breach.rule
+  }
+
+  none
+}
+
+fn request(trial: TrialId, ask: Ask) -> events.Message {
+  :request(Request { router: 0, trial, ask })
+}
+
+fn report(trial: TrialId, answer: Answer) -> events.Message {
+  :report(Report { router: 0, trial, answer })
+}
+
+// Trial 2 begins at 0s, and then `rest` happens.
+fn after_start(config: Config, rest: [(Duration, Event)]) -> Rule? {
+  var history: List<(Duration, Event)> = [
+    (0s, :rollout_started(config)),
+    (0s, :sent(request(2, :offer(config, 10s)))),
+    (0s, :trial_started(0, 2, config)),
+  ]
+
+  history.extend(rest)
+  broken_rule(history)
+}
+
+const confirm: Event = :arrived(request(2, :confirm))
+const keep: Event = :trial_kept(0, 2, :dns)
+const revert: Event = :trial_reverted(0, 2, :factory)
+const hear_kept: Event = :arrived(report(2, :kept))
+const give_up: Event = :held(0, :unknown)
+const crash: Event = :crashed(:router(0))
+const restart: Event = :restarted(:router(0))
+
+test "fair histories pass" {
+  expect after_start(:dns, [
+    (1s, confirm),
+    (1s, keep),
+    (2s, hear_kept),
+    (2s, :moved_on(0)),
+    (2s, :rollout_finished(:dns)),
+  ]) is none
+  expect after_start(:dns, [(10s, revert), (30s, give_up)]) is none
+  expect after_start(:dns, [(1s, crash), (20s, restart), (20s, revert), (30s, give_up)]) is none
+}
+
+test "a lockout is noticed" {
+  expect after_start(:gateway, [(1s, confirm), (1s, :trial_kept(0, 2, :gateway))]) == :no_lockout
+}
+
+test "a trial that isn't undone properly is noticed" {
+  expect after_start(:dns, [(30s, give_up)]) == :trial_undone
+  expect after_start(:dns, [(10_001ms, revert)]) == :trial_undone
+  expect after_start(:dns, [(10s, :trial_reverted(0, 2, :ntp))]) == :trial_undone
+  expect after_start(:dns, [(1s, crash), (2s, restart), (3s, revert)]) == :trial_undone
+  expect after_start(:dns, [(11s, crash), (12s, restart), (12s, revert)]) == :trial_undone
+}
+
+test "a straggler that counts is noticed" {
+  expect after_start(:dns, [(1s, :arrived(request(1, :confirm))), (1s, keep)]) == :named_trial
+  expect after_start(:dns, [(10s, confirm), (10s, keep)]) == :named_trial
+  expect after_start(:dns, [(10s, revert), (11s, :trial_started(0, 2, :dns))]) == :named_trial
+}
+
+test "moving on too soon is noticed" {
+  expect after_start(:dns, [(1s, confirm), (1s, keep), (2s, :moved_on(0))]) == :moves_on
+  expect after_start(:dns, [(2s, hear_kept), (2s, :moved_on(0))]) == :moves_on
+  expect after_start(:dns, [(2s, :rollout_finished(:dns))]) == :moves_on
+}
+
+test "a missing or leaky hold is noticed" {
+  expect after_start(:dns, [(10s, revert)]) == :holds
+  expect after_start(:dns, [(10s, revert), (11s, :arrived(report(2, :reverted))), (30s, give_up)])
+    == :holds
+  expect after_start(:dns, [(10s, revert), (30s, give_up), (31s, :sent(request(2, :probe)))])
+    == :holds
+}
