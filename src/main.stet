@@ -7,6 +7,7 @@ import ./controller { Limit, Settings }
 import ./narration
 import ./network { Delay, Network, Percent }
 import ./simulation { Scenario }
+import ./tally { Tally }
 
 const exit_held: u8 = 1
 const exit_output_lost: u8 = 3
@@ -27,14 +28,20 @@ data Rollout {
 }
 
 type Command =
-  | run(configs: Configs, Run)  // roll out each configuration in turn, and show what happens
-  | configs                     // list the made-up configurations
+  | run(configs: Configs, Run)      // roll out each configuration in turn, and show what happens
+  | sweep(configs: Configs, Sweep)  // do that with many seeds, and count what happens
+  | configs                         // list the made-up configurations
 
 data Run {
   messages: Bool,  // show every message too
   quiet: Bool,     // show only how it ended
 } where not (messages and quiet), "--messages and --quiet don't go together"
 
+data Sweep {
+  runs: Runs = 1000,  // how many seeds to try, from --seed up
+}
+
+type Runs = Int where it >= 1
 type Routers = Int where 1 <= it <= 1_000_000  // Every router and message is kept in memory.
 type Configs = List<Config> where it.size > 0
 
@@ -75,9 +82,24 @@ fn run(scenario: Scenario, options: Run) -> u8 {
   if is_held { exit_held } else { 0 }
 }
 
+fn sweep(take scenario: Scenario, options: Sweep) -> u8 {
+  last_seed = scenario.seed.checked_add(options.runs - 1)
+    else return cli.report(cli.invalid("rollout", "--seed is too large for so many --runs"))
+
+  var tally = Tally()
+  for seed in scenario.seed..=last_seed {
+    scenario.seed = seed
+    tally.add_run(scenario)
+  }
+
+  io.write_stdout(tally.report())
+  0
+}
+
 fn perform(rollout: Rollout) -> u8 {
   match rollout.command {
     :run(configs, options) => run(rollout.scenario(configs), options)
+    :sweep(configs, options) => sweep(rollout.scenario(configs), options)
     :configs => {
       io.write_stdout(narration.config_list())
       0

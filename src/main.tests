@@ -50,6 +50,28 @@ test "--messages shows the traffic" with scenarios {
   })
 }
 
+test "sweep counts what happened in all of its runs" with scenarios {
+  // Each run sends 12 messages for dns, and for shutdown 11 offers and one report.
+  stdout = """
+    No rule was broken in 5 runs.
+
+      5  rollouts finished
+      5  holds after a revert
+      0  holds on an unknown outcome
+     10  trials kept
+      5  trials reverted
+      0  confirmations that came after the revert
+      0  router crashes
+      0  controller crashes
+    120  messages sent
+
+    """
+  with_tool(() => {
+    expect run_command("sweep dns shutdown --runs 5 --routers 2 {perfect_network}")
+      == CommandResult { stdout }
+  })
+}
+
 test "configs lists every configuration" with scenarios {
   with_tool(() => {
     lines = run_command("configs").stdout.lines().map(line => copy line.cut(' ').0)
@@ -66,6 +88,8 @@ test "a wrong command line is refused" with scenarios {
     "run dns --loss 101",
     "run dns --limit 9ms",
     "run dns --delay 0s",
+    "sweep dns --runs 0",
+    "sweep dns --runs 2 --seed 9223372036854775807",
     "run dns --retries=-1",
     "run dns --routers 9223372036854775807",
   )

@@ -1,0 +1,58 @@
+// Counts what happened over many runs, to show that they reached the cases that matter.
+import unicode
+import ./audit
+import ./events { Event }
+import ./simulation { Scenario }
+
+pub table Count     | label: Str {
+  finished          | "rollouts finished"
+  held_reverted     | "holds after a revert"
+  held_unknown      | "holds on an unknown outcome"
+  kept              | "trials kept"
+  reverted          | "trials reverted"
+  late_confirmation | "confirmations that came after the revert"
+  router_crash      | "router crashes"
+  controller_crash  | "controller crashes"
+  sent              | "messages sent"
+}
+
+pub type Tally { runs: Int = 0, counts: Map<Count, Int> = Map() }
+
+pub fn Tally.new() -> Tally { Tally {} }
+
+fn counted_as(event: Event, reverted_trials: Set<Int>) -> Count? {
+  match event {
+    :rollout_finished(_) => :finished
+    :held(_, :reverted) => :held_reverted
+    :held(_, :unknown) => :held_unknown
+    :trial_kept(_, _, _) => :kept
+    :trial_reverted(_, _, _) => :reverted
+    :arrived(:request(request)) if request.ask == :confirm and reverted_trials.has(request.trial) =>
+      :late_confirmation
+    :crashed(:router(_)) => :router_crash
+    :crashed(:controller) => :controller_crash
+    :sent(_) => :sent
+    else => none
+  }
+}
+
+// Runs the scenario, and counts its events. Fails if a rule is broken.
+pub fn Tally.add_run(edit self, scenario: Scenario) {
+  var reverted_trials = Set<Int>()
+  _ = audit.play(scenario, entry => {
+    if entry.event is :trial_reverted(_, trial, _) { reverted_trials.add(trial) }
+    if counted_as(entry.event, reverted_trials) is some(count) { @counts.increment(count) }
+  })
+
+  @runs += 1
+}
+
+pub fn Tally.report(self) -> Text {
+  var rows = List<List<Text>>()
+  for count in Count.all {
+    rows.push([(@counts.get(count) else 0).with_commas(), count.label])
+  }
+
+  "No rule was broken in {@runs.with_noun("run", "runs")}.\n\n"
+    + unicode.format_table(rows, [:right])
+}
