@@ -17,3 +17,23 @@
    router that the controller counts as done really has the change.
 5. **If the router reverted, or nobody knows, the rollout is held,** and stays held until I act,
    even if the controller crashes.
+
+## Other rules
+- A confirmation that arrives exactly at the deadline is too late.
+- A router that crashes in a trial reverts as it boots, even if the trial had time left. Until then
+  it runs nothing.
+- The controller repeats a request every tenth of the limit. It calls the outcome unknown three
+  limits after the trial began, or after its own latest restart.
+- After an unknown outcome, the router may have either configuration. The summary's last lines show
+  what the routers really run, which the controller may not know.
+- The simulated operator acts one limit after a rollout stops, or later if the controller is down. A
+  retry is a new trial on the same router, and `--retries` counts afresh for each router.
+- With no retries left, the operator abandons a held rollout and starts the next configuration on
+  the command line, at the first router. Routers that kept the abandoned change aren't rolled back.
+- Each router has its own link to the controller, so cutting one off doesn't cut off another.
+- The nodes' saved state lives in the simulation, and the program writes no files. They share the
+  simulated clock, but no rule compares one node's time with another's.
+- A node that crashes is down for up to six limits.
+- `--limit` is from 10ms to 1h, `--delay` from 1ms to 1h, and `--routers` at most a million. A run
+  keeps all of its messages in memory, which for a million routers is about 320 MB with the default
+  faults, and gigabytes with heavy ones.
