@@ -86,7 +86,8 @@ pub fn Controller.tick(edit self, now: Duration) -> Request? {
     @saved == old @saved
   }
 
-  // Only the current router is sent anything, and a held rollout sends nothing.
+  // Only the current router is sent anything, and a held rollout stays as it is and sends nothing.
+  claim if old @saved.hold is not none { @saved == old @saved }
   claim if result is some(request) {
     @saved.hold is none and request.router == @saved.done and request.trial == @saved.trial
   }
@@ -115,7 +116,10 @@ pub fn Controller.receive(edit self, report: Report, now: Duration) {
   // It moves on exactly when the current router says that it kept the current trial.
   claim @saved.done == if counts and report.answer == :kept { was.done + 1 } else { was.done }
 
-  // It holds when that router reverted, and no report releases a hold.
+  // No report moves or releases a held rollout.
+  claim if was.hold is not none { @saved == was }
+
+  // It holds when that router reverted.
   claim @saved.hold
     == if counts and report.answer == :reverted { some(Hold.reverted) } else { was.hold }
 

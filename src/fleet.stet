@@ -120,9 +120,13 @@ pub fn Fleet.deliver_report(edit self, message: Size, now: Duration) {
 // needs no method of its own. Before the save, it's as if the request had been lost, and after the
 // save, as if the answer had.
 pub fn Fleet.restart_router(edit self, index: Size) {
+  claim @routers[index].saved == (old @routers)[index].saved and @routers[index].trial is none
+
   @routers[index] = Router.boot(@routers[index].saved)
 }
 
 pub fn Fleet.restart_controller(edit self, now: Duration) {
+  claim @controller.saved == old @controller.saved
+
   @controller = Controller.boot(@controller.settings, @controller.saved, now)
 }

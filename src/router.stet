@@ -59,7 +59,9 @@ pub fn Router.receive(edit self, request: Request, now: Duration) -> Answer? {
     if @saved.newest_trial == old @saved.newest_trial {
       old @trial == trial and now < trial.deadline
     } else {
-      request.ask is :offer(config, limit) and trial == Trial { config, deadline: now + limit }
+      @saved.newest_trial == request.trial
+        and request.ask is :offer(config, limit)
+        and trial == Trial { config, deadline: now + limit }
     }
   }
 
