@@ -22,7 +22,11 @@ pub fn Router.boot(saved: Saved) -> Router {
   Router { saved, trial: none }
 }
 
-pub fn Router.running(self) -> Config { @trial?.config else @saved.confirmed }
+pub fn Router.running(self) -> Config {
+  claim result == if @trial is some(trial) { trial.config } else { @saved.confirmed }
+
+  @trial?.config else @saved.confirmed
+}
 
 // Reverts a trial whose time is up. The router's timer calls this at the trial's deadline.
 pub fn Router.tick(edit self, now: Duration) {
@@ -36,11 +40,13 @@ pub fn Router.tick(edit self, now: Duration) {
   if @trial is some(trial) and now >= trial.deadline { @trial = none }
 }
 
+spec fn has_time_left(router: Router, now: Duration) -> Bool {
+  router.trial is some(trial) and now < trial.deadline
+}
+
 // Whether the request names the trial that's running, and has come before its deadline.
 spec fn is_in_time(router: Router, request: Request, now: Duration) -> Bool {
-  router.trial is some(trial)
-    and now < trial.deadline
-    and request.trial == router.saved.newest_trial
+  has_time_left(router, now) and request.trial == router.saved.newest_trial
 }
 
 // Returns the answer, which is about the request's trial, or none if the request is ignored.
@@ -62,6 +68,32 @@ pub fn Router.receive(edit self, request: Request, now: Duration) -> Answer? {
       @saved.newest_trial == request.trial
         and request.ask is :offer(config, limit)
         and trial == Trial { config, deadline: now + limit }
+    }
+  }
+
+  // Nothing but its own confirmation ends or alters a trial that has time left.
+  claim if has_time_left(old self, now)
+      and not (request.ask is :confirm and request.trial == old @saved.newest_trial) {
+    self == old self
+  }
+
+  // Otherwise a newer offer is always taken, and no other request changes what's saved.
+  claim if not has_time_left(old self, now) {
+    if request.ask is :offer(_, _) and request.trial > old @saved.newest_trial {
+      @saved.newest_trial == request.trial and @trial is not none
+    } else {
+      @saved == old @saved and @trial is none
+    }
+  }
+
+  // It answers about its newest trial and no other, and says how that trial stands.
+  claim (result is not none) == (request.trial == @saved.newest_trial)
+  claim if result is some(answer) {
+    match answer {
+      :started => @trial is not none and request.ask is :offer(_, _)
+      :reachable => @trial is not none and request.ask is :probe
+      :kept => @trial is none and @saved.was_kept
+      :reverted => @trial is none and not @saved.was_kept
     }
   }
 

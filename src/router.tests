@@ -64,6 +64,17 @@ test "a confirmation for another trial doesn't approve the one that's running" {
   expect router.running() == :factory
 }
 
+test "no request about another trial disturbs the one that's running" {
+  var router = router_on_trial()
+  expect router.receive(offer(2, :ntp), 10s) == :started
+  before = router
+  other = each(1, 3)
+  expect router.receive(each(offer(other, :dns), probe(other), confirm(other)), 11s) is none
+  expect router == before
+  expect router.receive(confirm(2), 12s) == :kept
+  expect router.running() == :ntp
+}
+
 test "a newer offer has to wait for the running trial to end" {
   var router = router_on_trial()
   expect router.receive(offer(2, :ntp), 5s) is none
