@@ -55,6 +55,44 @@ test "a request is repeated until patience runs out, and then the outcome is unk
   expect controller.saved.hold == :unknown
 }
 
+// Fires the timer whenever it's due, and returns when the controller gave up. Meanwhile `answers`
+// about the current trial arrive, one after each request.
+fn Controller.wait_out(edit self, answers: [Answer]) -> Duration {
+  var now = 0s, heard = 0
+  while @wake_at() is some(at) {
+    now = at
+    if @tick(now) is some(request) and answers.get(heard) is some(answer) {
+      now += 7ms
+      @receive(Report { router: request.router, trial: request.trial, answer }, now)
+      heard += 1
+    }
+  }
+
+  expect @saved.hold == :unknown
+  now
+}
+
+test "progress and repeated answers don't put off the hold" {
+  var controller = rolling()
+  answers = List.filled_by(4, _ => each(Answer.started, Answer.reachable))
+  expect controller.wait_out(answers) == 30s
+}
+
+test "patience starts afresh with the next router, a retry, a new rollout or a restart" {
+  var controller = rolling()
+  match each("next router", "retry", "new rollout", "restart") {
+    "next router" => controller.receive(Report { router: 0, trial: 1, answer: :kept }, 5s)
+    "retry" => {
+      _ = controller.hear(0, 1, :reverted)
+      controller.retry(5s)
+    }
+    "new rollout" => controller.start(:ntp, 5s)
+    else => controller = Controller.boot(controller.settings, controller.saved, 5s)
+  }
+
+  expect controller.wait_out([]) == 35s
+}
+
 test "a hold outlasts late reports and a crash, until the operator retries with a new trial" {
   var controller = rolling()
   _ = controller.hear(0, 1, :kept)
