@@ -26,7 +26,22 @@ pub type Fleet {
     }
   }
 
-  // The rest are the reasons why those two go on being true.
+  // A held rollout stays as it is, and sends nothing, until the operator acts.
+  claim every method except [start, retry] {
+    if old @controller.saved.hold is not none {
+      @controller.saved == old @controller.saved and @requests == old @requests
+    }
+  }
+
+  // Only a report moves a rollout on, and only a request changes what a router has saved.
+  claim every method except [start, deliver_report] {
+    @controller.saved.done == old @controller.saved.done
+  }
+  claim every method except [deliver_request] {
+    every index, node in @routers { node.saved == (old @routers)[index].saved }
+  }
+
+  // The rest are the reasons why the rules about lockouts and done routers go on being true.
   claim every node in @routers { agrees_with(node, @controller.saved) }
   claim every request in @requests { is_safe(request, @routers, @controller.saved) }
   claim every report in @reports { is_true(report, @routers) }
@@ -83,16 +98,44 @@ pub fn Fleet.new(settings: Settings) -> Fleet {
   }
 }
 
-pub fn Fleet.start(edit self, config: Config, now: Duration) { @controller.start(config, now) }
-pub fn Fleet.retry(edit self, now: Duration) { @controller.retry(now) }
+pub fn Fleet.start(edit self, config: Config, now: Duration) {
+  claim Controller.start(config: config, now: now) called
+
+  @controller.start(config, now)
+}
+
+pub fn Fleet.retry(edit self, now: Duration) {
+  claim Controller.retry(now: now) called
+
+  @controller.retry(now)
+}
 
 // Returns the index in `requests` of what the controller sent, if it sent anything.
 pub fn Fleet.tick_controller(edit self, now: Duration) -> Size? {
+  claim Controller.tick(now: now) called
+
   @requests.push(try @controller.tick(now))
   @requests.size - 1
 }
 
-pub fn Fleet.tick_router(edit self, index: Size, now: Duration) { @routers[index].tick(now) }
+pub fn Fleet.tick_router(edit self, index: Size, now: Duration) {
+  spec was = (old @routers)[index]
+
+  // It needs no help to revert, so this holds whatever its link and the controller are doing.
+  claim if was.trial is some(trial) and now < trial.deadline {
+    @routers[index] == was
+  } else {
+    @routers[index].trial is none and @routers[index].running() == was.saved.confirmed
+  }
+
+  claim only_changes(index, old @routers, @routers)
+
+  @routers[index].tick(now)
+}
+
+spec fn only_changes(changed: Int, before: [Router], after: [Router]) -> Bool {
+  every index, node in after { index == changed or before.get(index) == node }
+}
 
 pub type Delivery =
   | unheard  // The router's configuration blocked the request.
@@ -101,6 +144,27 @@ pub type Delivery =
   | answered(report: Size)  // an index in `reports`
 
 pub fn Fleet.deliver_request(edit self, message: Size, now: Duration) -> Delivery {
+  spec sent = (old @requests)[message]
+  spec was = (old @routers)[sent.router]
+
+  // The router that it's addressed to gets it as it was sent, unless that router can't hear.
+  claim (result == :unheard) == not link(was.running(), sent.router).can_hear
+  claim if result == :unheard {
+    @routers[sent.router] == was
+  } else {
+    Router.receive(request: sent, now: now) called
+  }
+
+  claim only_changes(sent.router, old @routers, @routers)
+
+  // Whatever it is, it can only change what's confirmed if it confirms the running trial in time.
+  claim if @routers[sent.router].saved.confirmed != was.saved.confirmed {
+    sent.ask is :confirm
+      and sent.trial == was.saved.newest_trial
+      and was.trial is some(trial)
+      and now < trial.deadline
+  }
+
   request = @requests[message]
   edit node = @routers[request.router]
   if not link(node.running(), request.router).can_hear { return :unheard }
@@ -113,6 +177,8 @@ pub fn Fleet.deliver_request(edit self, message: Size, now: Duration) -> Deliver
 }
 
 pub fn Fleet.deliver_report(edit self, message: Size, now: Duration) {
+  claim Controller.receive(report: (old @reports)[message], now: now) called
+
   @controller.receive(@reports[message], now)
 }
 
@@ -121,12 +187,14 @@ pub fn Fleet.deliver_report(edit self, message: Size, now: Duration) {
 // save, as if the answer had.
 pub fn Fleet.restart_router(edit self, index: Size) {
   claim @routers[index].saved == (old @routers)[index].saved and @routers[index].trial is none
+  claim only_changes(index, old @routers, @routers)
 
   @routers[index] = Router.boot(@routers[index].saved)
 }
 
 pub fn Fleet.restart_controller(edit self, now: Duration) {
   claim @controller.saved == old @controller.saved
+  claim @controller == Controller.boot(old @controller.settings, old @controller.saved, now)
 
   @controller = Controller.boot(@controller.settings, @controller.saved, now)
 }
