@@ -1,35 +1,8 @@
 import ./messages { Answer, Ask, Report, TrialId }
-import ./network { Network, Percent }
+import ./samples { Sample }
 
-// These make the lives of trials and messages overlap in every way.
-table Pace | limit: controller.Limit | delay: network.Delay {
-  ties     | 10ms                    | 3ms
-  tight    | 1s                      | 400ms
-  easy     | 10s                     | 200ms
-  hopeless | 1s                      | 5s
-}
-
-type Few = Int where 1 <= it <= 5
-
-test "no scenario breaks a rule" (
-  configs: [Config; 3],
-  routers: Few,
-  retries: Few,
-  pace: Pace,
-  chances: [Percent; 4],
-  seed: Int,
-) {
-  [loss, repeat, straggle, crash_chance] = chances
-  scenario = Scenario {
-    configs: copy configs[..],
-    retries: retries - 1,
-    settings: Settings { routers, limit: pace.limit },
-    network: Network { loss, repeat, straggle, delay: pace.delay },
-    crash: crash_chance,
-    seed,
-  }
-
-  run = play(scenario, _ => {})
+test "no scenario breaks a rule" (sample: Sample) {
+  run = play(sample.scenario(), _ => {})
   expect run.outcomes.size == 3
   expect run.fleet.routers.all(node => node.trial is none)
 }

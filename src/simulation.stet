@@ -2,7 +2,7 @@
 // describes what it sees. The nodes' rules and the fleet decide what comes of it.
 import random { Rng }
 import ./configs { Config }
-import ./controller { Hold, Settings }
+import ./controller { Controller, Hold, Settings }
 import ./events { Entry, Event, Message, Node }
 import ./fleet { Fleet }
 import ./network { Network, Percent, happens, up_to }
@@ -65,6 +65,26 @@ pub fn Simulation.next(edit self) -> Entry? {
 
 // Returns false if there's nothing left to do.
 fn Simulation.step(edit self) -> Bool {
+  // A node that's down hears nothing and does nothing, and the operator can't use it. It comes back
+  // with only what it had saved.
+  spec was = old @fleet
+  claim if old @down.has(:controller) {
+    @fleet.requests == was.requests
+      and @fleet.controller
+        == if @down.has(:controller) {
+          was.controller
+        } else {
+          Controller.boot(was.controller.settings, was.controller.saved, @now)
+        }
+  }
+
+  claim every index, node in was.routers {
+    if (old @down).has(:router(index)) {
+      @fleet.routers.get(index)
+        == if @down.has(:router(index)) { node } else { Router.boot(node.saved) }
+    }
+  }
+
   wake_at = if @down.has(:controller) { none } else { @fleet.controller.wake_at() }
   if wake_at is some(at) and at <= (@agenda.peek()?.at else at) {
     @now = at

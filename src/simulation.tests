@@ -1,3 +1,5 @@
+import ./samples { Sample, stormy_scenarios }
+
 const perfect = Network { loss: 0, repeat: 0, straggle: 0, delay: 1ms }
 const rough = Network { loss: 30, repeat: 30, straggle: 20, delay: 500ms }
 
@@ -95,4 +97,60 @@ test "the seed decides the run" {
   }) else panic("three runs")
 
   expect first == again and first != other
+}
+
+// Runs to the end, and returns all that happened.
+fn history(scenario: Scenario) -> List<Entry> {
+  var simulation = Simulation(scenario), entries = List<Entry>()
+  while simulation.next() is some(entry) { entries.push(entry) }
+  entries
+}
+
+fn ends_of(message: Message) -> (Node, Node) {
+  match message {
+    :request(request) => (:controller, :router(request.router))
+    :report(report) => (:router(report.router), :controller)
+  }
+}
+
+// The node that has to be up for this to happen.
+fn actor(event: Event) -> Node? {
+  match event {
+    :sent(message) => ends_of(message).0
+    :arrived(message) => ends_of(message).1
+    :trial_started(router, _, _) | :trial_kept(router, _, _) | :trial_reverted(router, _, _) =>
+      :router(router)
+    :rollout_started(_) | :retried(_) | :moved_on(_) | :held(_, _) | :rollout_finished(_) =>
+      :controller
+    :crashed(node) => node
+    :dropped(_, _) | :restarted(_) => none
+  }
+}
+
+fn check_downtime(scenario: Scenario) {
+  var down_since = Map<Node, Duration>()
+  for entry in history(scenario) {
+    if actor(entry.event) is some(node) { expect not down_since.has(node) }
+    match entry.event {
+      :crashed(node) => down_since[node] = entry.at
+      :restarted(node) => {
+        since = down_since.swap_remove(node) else panic("it wasn't down")
+        expect since < entry.at <= since + scenario.settings.limit * 6
+      }
+      :dropped(message, :node_down) => expect down_since.has(ends_of(message).1)
+      else => {}
+    }
+  }
+
+  expect down_since.is_empty()
+}
+
+test "a node that's down takes no part in anything, and is back within six limits" (
+  sample: Sample,
+) {
+  check_downtime(sample.scenario())
+}
+
+test "the same goes for downtime in stormy runs" {
+  for stormy in stormy_scenarios() { check_downtime(stormy) }
 }

@@ -1,0 +1,44 @@
+// Scenarios for tests that have to hold of every run.
+import ./configs { Config }
+import ./controller { Limit, Settings }
+import ./network { Delay, Network, Percent }
+import ./simulation { Scenario }
+
+// These make the lives of trials and messages overlap in every way.
+pub table Pace | limit: Limit | delay: Delay {
+  ties         | 10ms         | 3ms
+  tight        | 1s           | 400ms
+  easy         | 10s          | 200ms
+  hopeless     | 1s           | 5s
+}
+
+pub type Few = Int where 1 <= it <= 5
+
+pub data Sample {
+  configs: [Config; 3],
+  routers: Few,
+  retries: Few,
+  pace: Pace,
+  chances: [Percent; 4],
+  seed: Int,
+}
+
+pub fn Sample.scenario(self) -> Scenario {
+  [loss, repeat, straggle, crash] = @chances
+  Scenario {
+    configs: copy @configs[..],
+    retries: @retries - 1,
+    settings: Settings { routers: @routers, limit: @pace.limit },
+    network: Network { loss, repeat, straggle, delay: @pace.delay },
+    crash,
+    seed: @seed,
+  }
+}
+
+// Generated samples lean toward mild faults, so these add plenty of crashes and stragglers.
+pub fn stormy_scenarios() -> List<Scenario> {
+  Pace.all.flat_map(pace => List.filled_by(50, seed => {
+    configs: [Config; 3] = [:dns, :gateway, :vlan]
+    Sample { configs, routers: 3, retries: 3, pace, chances: [20, 40, 30, 60], seed }.scenario()
+  }))
+}
