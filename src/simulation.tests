@@ -127,6 +127,7 @@ fn actor(event: Event) -> Node? {
   }
 }
 
+// A node that's down takes no part in anything, and is back within six limits.
 fn check_downtime(scenario: Scenario) {
   var down_since = Map<Node, Duration>()
   for entry in history(scenario) {
@@ -145,12 +146,103 @@ fn check_downtime(scenario: Scenario) {
   expect down_since.is_empty()
 }
 
-test "a node that's down takes no part in anything, and is back within six limits" (
-  sample: Sample,
-) {
-  check_downtime(sample.scenario())
+// A trial runs for exactly its limit, unless it's kept first or its router crashes. The timer goes
+// before any request that comes at the same moment.
+fn check_trial_times(scenario: Scenario) {
+  var running = Map<Size, (Int, Duration)>(), crashed = Set<Size>()
+  for entry in history(scenario) {
+    match entry.event {
+      :trial_started(router, trial, _) => {
+        running[router] = (trial, entry.at + scenario.settings.limit)
+        crashed.swap_remove(router)
+      }
+      :crashed(:router(router)) => crashed.add(router)
+      :trial_kept(router, _, _) => running.swap_remove(router)
+      :trial_reverted(router, trial, _) => {
+        (started, deadline) = running.swap_remove(router) else panic("it had no trial")
+        expect trial == started and (entry.at == deadline or crashed.has(router))
+      }
+      :arrived(:request(request)) | :dropped(:request(request), :blocked) => if running.get(
+        request.router
+      ) is some((_, deadline)) {
+        expect entry.at < deadline
+      }
+      else => {}
+    }
+  }
 }
 
-test "the same goes for downtime in stormy runs" {
-  for stormy in stormy_scenarios() { check_downtime(stormy) }
+// The outcome is unknown exactly three limits after the trial began or the controller restarted,
+// and a report that comes at that moment is too late.
+fn check_patience(scenario: Scenario) {
+  var give_up_at = 0s
+  for entry in history(scenario) {
+    if entry.event is :sent(:request(_)) | :moved_on(_) | :held(_, :reverted) {
+      expect entry.at < give_up_at
+    }
+
+    if entry.event is :held(_, :unknown) { expect entry.at == give_up_at }
+    if entry.event is :rollout_started(_) | :retried(_) | :moved_on(_) | :restarted(:controller) {
+      give_up_at = entry.at + scenario.settings.limit * 3
+    }
+  }
+}
+
+// The operator acts one limit after a rollout stops, or later if the controller is down. They retry
+// the held router until its retries are spent, and then start the next configuration.
+fn check_operator(scenario: Scenario) {
+  var outcomes = List<Outcome>(), config = Config.factory, retries = 0
+  var acts_at = 0s, held_at: Size? = none, is_put_off = false
+  for entry in history(scenario) {
+    if entry.event is :rollout_started(_) | :retried(_) {
+      expect entry.at == acts_at or (entry.at > acts_at and is_put_off)
+    }
+
+    match entry.event {
+      :rollout_started(next) => {
+        expect scenario.configs.get(outcomes.size) == next
+        config = next
+        retries = 0
+      }
+      :retried(router) => {
+        expect held_at == router and retries < scenario.retries
+        retries += 1
+      }
+      :moved_on(_) => retries = 0
+      :held(router, hold) => {
+        held_at = router
+        if retries == scenario.retries { outcomes.push(Outcome { config, done: router, hold }) }
+      }
+      :rollout_finished(_) => {
+        held_at = none
+        outcomes.push(Outcome { config, done: scenario.settings.routers, hold: none })
+      }
+      :restarted(:controller) => is_put_off = entry.at >= acts_at
+      else => {}
+    }
+
+    if entry.event is :held(_, _) | :rollout_finished(_) {
+      acts_at = entry.at + scenario.settings.limit
+      is_put_off = false
+    }
+  }
+
+  var simulation = Simulation(scenario)
+  _ = simulation.finish()
+  expect simulation.outcomes == outcomes and outcomes.size == scenario.configs.size
+}
+
+fn check_timeline(scenario: Scenario) {
+  check_downtime(scenario)
+  check_trial_times(scenario)
+  check_patience(scenario)
+  check_operator(scenario)
+}
+
+test "the nodes and the operator keep to their times" (sample: Sample) {
+  check_timeline(sample.scenario())
+}
+
+test "the nodes and the operator keep to their times in a storm" {
+  for stormy in stormy_scenarios() { check_timeline(stormy) }
 }
