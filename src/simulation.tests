@@ -1,3 +1,4 @@
+import ./messages { Report, Request }
 import ./samples { Sample, stormy_scenarios }
 
 const perfect = Network { loss: 0, repeat: 0, straggle: 0, delay: 1ms }
@@ -245,4 +246,73 @@ test "the nodes and the operator keep to their times" (sample: Sample) {
 
 test "the nodes and the operator keep to their times in a storm" {
   for stormy in stormy_scenarios() { check_timeline(stormy) }
+}
+
+// A simulation that left out a fault would pass everything above, so the rest look for each one.
+fn times_of(entries: [Entry], event: Event) -> List<Duration> {
+  entries.filter(entry => entry.event == event).map(entry => entry.at)
+}
+
+const first_offer: Message = :request(Request { router: 0, trial: 1, ask: :offer(:dns, 10s) })
+const first_answer: Message = :report(Report { router: 0, trial: 1, answer: :started })
+
+test "a repeated request or report arrives twice" {
+  entries = history(scenario([:dns], Network { ..perfect, repeat: 100 }))
+  expect times_of(entries, :sent(first_offer)) == [0s]
+  expect times_of(entries, :arrived(first_offer)) == [1ms, 1ms]
+  expect times_of(entries, :sent(first_answer)) == [1ms, 1ms]
+  expect times_of(entries, :arrived(first_answer)) == [2ms, 2ms, 2ms, 2ms]
+}
+
+test "a request is repeated every tenth of the limit, and each loss is shown" {
+  limit = each(10ms, 10s, 1h)
+  entries = history(Scenario {
+    ..scenario([:dns], Network { ..perfect, loss: 100 }),
+    settings: Settings { routers: 1, limit },
+  })
+
+  offer: Message = :request(Request { router: 0, trial: 1, ask: :offer(:dns, limit) })
+  expect times_of(entries, :sent(offer)) == List.filled_by(30, count => limit / 10 * count)
+  expect times_of(entries, :dropped(offer, :lost)) == times_of(entries, :sent(offer))
+}
+
+test "a straggler can be nearly six limits late, and no more" {
+  var latest = 0s
+  for seed in 0..50 {
+    entries = history(scenario([:dns], Network { ..perfect, straggle: 100 }, seed))
+    last_sent = times_of(entries, :sent(first_offer)).last() else panic("no offer")
+    last_arrived = times_of(entries, :arrived(first_offer)).last() else panic("no arrival")
+    latest = max(latest, last_arrived - last_sent)
+  }
+
+  expect 50s < latest <= 60s + 1ms
+}
+
+test "a router's configuration blocks just the direction that it cuts" {
+  (config, hears, answers) = each(
+    (Config.shutdown, false, false),
+    (Config.firewall, false, true),
+    (Config.gateway, true, false),
+  )
+  entries = history(scenario([config]))
+  offer: Message = :request(Request { router: 0, trial: 1, ask: :offer(config, 10s) })
+  expect times_of(entries, :arrived(first_answer)).is_empty() != answers
+  expect times_of(entries, :dropped(first_answer, :blocked)).is_empty() == answers
+
+  second_try: Message = if answers {
+    :request(Request { router: 0, trial: 1, ask: :probe })
+  } else {
+    offer
+  }
+
+  expect times_of(entries, :dropped(second_try, :blocked)).is_empty() == hears
+}
+
+test "crashes are planned for each router's trial, and for each retry" {
+  entries = history(Scenario { ..scenario([:dns]), crash: 100, retries: 100 })
+  expect not times_of(entries, :crashed(:controller)).is_empty()
+  expect not times_of(entries, :crashed(:router(each(0..4)))).is_empty()
+
+  retried = history(Scenario { ..scenario([:shutdown]), crash: 100, retries: 20 })
+  expect times_of(retried, :crashed(each(Node.controller, Node.router(0)))).size > 10
 }
