@@ -18,6 +18,17 @@ pub data Breach { rule: Rule, at: Duration, seed: Int }
 
 // Runs a scenario to its end, and shows each event to `watch`. Fails if a rule is broken.
 pub fn play<E>(scenario: Scenario, watch: fn(Entry) fails E) -> Simulation {
+  // The audit is shown each event before the next one is fetched.
+  claim before Simulation.next(_) {
+    after Simulation.next(_) returned some(entry) { Audit.observe(entry: entry) returned _ }
+  }
+
+  claim before Audit.observe(_, entry) { last Simulation.next returned some(entry) }
+
+  // It only succeeds if the run reached its end, and the audit found nothing wrong with any of it.
+  claim before Audit.finish(_) { last Simulation.next returned none }
+  claim if succeeds { Audit.finish returned _ and Audit.check never failed }
+
   var simulation = Simulation(scenario)
   var audit = Audit { settings: scenario.settings, seed: scenario.seed }
   while simulation.next() is some(entry) {

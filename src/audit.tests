@@ -7,6 +7,17 @@ test "no scenario breaks a rule" (sample: Sample) {
   expect run.fleet.routers.all(node => node.trial is none)
 }
 
+// No command line gives this scenario. With no routers, the controller never says that it's done.
+test "a run that breaks a rule fails, and names its seed" (sample: Sample) {
+  scenario = Scenario {
+    ..sample.scenario(),
+    settings: Settings { routers: 0, limit: 10s },
+    crash: 0,
+  }
+
+  expect play(scenario, _ => {}) fails Breach { rule: :holds, at: 0s, seed: sample.seed }
+}
+
 // The rest show that the audit does notice each kind of breach.
 fn broken_rule(history: [(Duration, Event)]) -> Rule? {
   var audit = Audit { settings: Settings { routers: 1, limit: 10s }, seed: 0 }
