@@ -83,16 +83,60 @@ test "a trial that isn't undone properly is noticed" {
   expect after_start(:dns, [(11s, crash), (12s, restart), (12s, revert)]) == :trial_undone
 }
 
+test "a trial that's replaced before it has ended is noticed" {
+  expect after_start(:dns, [
+    (1s, :trial_started(0, 3, :ntp)),
+    (11s, :trial_reverted(0, 3, :factory)),
+    (30s, give_up),
+  ]) == :trial_undone
+}
+
 test "a straggler that counts is noticed" {
   expect after_start(:dns, [(1s, :arrived(request(1, :confirm))), (1s, keep)]) == :named_trial
   expect after_start(:dns, [(10s, confirm), (10s, keep)]) == :named_trial
   expect after_start(:dns, [(10s, revert), (11s, :trial_started(0, 2, :dns))]) == :named_trial
 }
 
+test "keeping anything but the running trial is noticed" {
+  older = Event.arrived(request(1, :confirm))
+  expect after_start(:dns, [(1s, older), (1s, :trial_kept(0, 1, :dns))]) == :named_trial
+  expect after_start(:dns, [(1s, confirm), (1s, :trial_kept(0, 2, :ntp))]) == :named_trial
+  expect after_start(:dns, [(1s, crash), (2s, confirm), (2s, keep)]) == :named_trial
+  expect after_start(:dns, [(10s, revert), (11s, confirm), (11s, keep)]) == :named_trial
+}
+
 test "moving on too soon is noticed" {
   expect after_start(:dns, [(1s, confirm), (1s, keep), (2s, :moved_on(0))]) == :moves_on
   expect after_start(:dns, [(2s, hear_kept), (2s, :moved_on(0))]) == :moves_on
   expect after_start(:dns, [(2s, :rollout_finished(:dns))]) == :moves_on
+}
+
+test "moving on for any other report is noticed, though the router did keep the change" {
+  other = each(
+    report(1, :kept),
+    report(2, :reachable),
+    events.Message.report(Report { router: 1, trial: 2, answer: :kept }),
+  )
+  expect after_start(:dns, [(1s, confirm), (1s, keep), (2s, :arrived(other)), (2s, :moved_on(0))])
+    == :moves_on
+}
+
+test "moving on from a hold, or on an earlier trial's report, is noticed" {
+  var history: List<(Duration, Event)> = [(1s, confirm), (1s, keep), (30s, give_up)]
+  if each(true, false) { history.push((40s, :retried(0))) }
+  history.extend([(41s, hear_kept), (41s, :moved_on(0))])
+  expect after_start(:dns, history) == :moves_on
+}
+
+test "turning to the wrong router is noticed" {
+  expect after_start(:dns, [(1s, confirm), (1s, keep), (2s, hear_kept), (2s, :moved_on(1))])
+    == :moves_on
+  expect after_start(:dns, [(1s, :sent(:request(Request { router: 1, trial: 2, ask: :probe })))])
+    == :moves_on
+}
+
+test "a rollout that's dropped without a hold is noticed" {
+  expect after_start(:dns, [(10s, revert), (11s, :rollout_started(:ntp)), (41s, give_up)]) == :holds
 }
 
 test "a missing or leaky hold is noticed" {
