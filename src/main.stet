@@ -67,6 +67,13 @@ fn Rollout.scenario(self, configs: [Config]) -> Scenario {
 }
 
 fn run(scenario: Scenario, options: Run) -> u8 {
+  // The exit code is 1 if any of the rollouts was left held, and 0 if none was.
+  claim if succeeds {
+    any audit.play(_, _) returned ended {
+      result == if ended.outcomes.all(outcome => outcome.hold is none) { 0 } else { 1 }
+    }
+  }
+
   var is_held = false
   io.with_stdout(add => {
     ended = audit.play(scenario, entry => {
@@ -107,7 +114,15 @@ fn perform(rollout: Rollout) -> u8 {
   }
 }
 
+// No command can run a simulation that the audit doesn't watch.
+claim never uses simulation.Simulation.next except [audit.play]
+
 fn main() -> u8 {
+  // A broken rule ends in exit code 4, unless output was lost too and that's reported in its place.
+  claim audit.Audit.check never failed or result == 4 or perform failed io.Error(_)
+  claim if perform failed io.Error(_) { result == 3 }
+  claim every run(_, _) returned code { result == code }
+
   rollout = cli.read<Rollout>("rollout") catch e { return cli.report(e) }
   perform(rollout) catch e {
     match e {

@@ -39,6 +39,33 @@ test "--quiet shows only how it ended" with scenarios {
   })
 }
 
+test "run exits with 1 if any rollout was left held, wherever it comes" with scenarios {
+  configs = List.filled_by(3, _ => each("dns", "shutdown", "vlan"))
+  with_tool(() => {
+    expect run_command("run -q {configs.join(" ")} {perfect_network}").exit_code
+      == if configs.all(config => config == "dns") { 0 } else { 1 }
+  })
+}
+
+test "a hold that a retry got past doesn't count against the run" with scenarios {
+  with_tool(() => {
+    ran = run_command("run dns --loss 70 --retries 100")
+    expect ran.exit_code == 0 and ran.stdout.contains("HOLDS the rollout")
+  })
+}
+
+// No command line breaks a rule, so this uses a fleet with no routers, which never finishes.
+test "run and sweep both fail if a rule is broken" {
+  broken = Rollout { command: :configs, crash: 0, seed: 7 }.scenario([:dns])
+  scenario = Scenario { ..broken, settings: Settings { routers: 0, limit: 10s } }
+  expect sweep(scenario, Sweep {}) fails audit.Breach { rule: :holds, at: 0s, seed: 7 }
+  expect run(scenario, Run { messages: false, quiet: true }) fails audit.Breach {
+    rule: :holds,
+    at: 0s,
+    seed: 7,
+  }
+}
+
 test "--messages shows the traffic" with scenarios {
   with_tool(() => {
     expect run_command("run -m gateway {perfect_network}").stdout.lines()[1..5] == [
