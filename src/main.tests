@@ -28,6 +28,55 @@ test "run tells the story of a rollout that finishes and one that's held" with s
   })
 }
 
+test "the run in README.md goes as it's shown there" with scenarios {
+  stdout = """
+       0.000s  operator    starts rolling out vlan
+       0.046s  router 1    starts trial 1 of vlan
+       1.216s  router 1    keeps vlan, as trial 1 is confirmed
+       1.286s  controller  hears that router 1 kept the change
+       2.311s  router 2    starts trial 2 of vlan
+       2.661s  router 2    keeps vlan, as trial 2 is confirmed
+       2.788s  controller  hears that router 2 kept the change
+       2.821s  router 3    crashes
+       7.517s  router 3    restarts
+       7.928s  router 3    starts trial 3 of vlan
+       8.099s  controller  crashes
+      17.928s  router 3    reverts to factory, as trial 3 wasn't confirmed
+      32.636s  controller  restarts
+      32.700s  controller  HOLDS the rollout: router 3 reverted
+
+    vlan: held, because router 3 reverted
+    routers 1 to 2 run vlan
+    router 3 runs factory
+
+    """
+  with_tool(() => {
+    expect run_command("run vlan --routers 3 --crash 25 --seed 4")
+      == CommandResult { exit_code: 1, stdout }
+  })
+}
+
+test "each option reaches the simulation" with scenarios {
+  scenario = Scenario {
+    configs: [:dns, :gateway],
+    retries: 101,
+    settings: Settings { routers: 2, limit: 3s },
+    network: Network { loss: 20, repeat: 40, straggle: 15, delay: 70ms },
+    crash: 60,
+    seed: 9,
+  }
+
+  var stdout = ""
+  ended = audit.play(scenario, entry => stdout.add(narration.timeline_line(entry)))
+  stdout.add("\n" + narration.summary(ended))
+
+  faults = "--loss 20 --repeat 40 --straggle 15 --delay 70ms --crash 60"
+  with_tool(() => {
+    expect run_command("run -m dns gateway --retries 101 --routers 2 --limit 3s --seed 9 {faults}")
+      == CommandResult { exit_code: 1, stdout }
+  })
+}
+
 test "--quiet shows only how it ended" with scenarios {
   with_tool(() => {
     expect run_command("run -q ntp {perfect_network}")
@@ -96,6 +145,18 @@ test "sweep counts what happened in all of its runs" with scenarios {
   with_tool(() => {
     expect run_command("sweep dns shutdown --runs 5 --routers 2 {perfect_network}")
       == CommandResult { stdout }
+  })
+}
+
+test "sweep tries each seed from --seed up, once" with scenarios {
+  var tally = Tally()
+  for seed in 5..=7 {
+    tally.add_run(Rollout { command: :configs, seed }.scenario([:dns, :vlan]))
+  }
+
+  with_tool(() => {
+    expect run_command("sweep dns vlan --seed 5 --runs 3")
+      == CommandResult { stdout: tally.report() }
   })
 }
 

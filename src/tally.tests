@@ -1,5 +1,6 @@
 import ./controller { Settings }
 import ./network { Network }
+import ./messages
 
 test "rough runs reach every case that's counted, and break no rule" {
   var tally = Tally()
@@ -18,3 +19,16 @@ test "rough runs reach every case that's counted, and break no rule" {
     expect tally.counts.get(count) is some(times) and times >= 20
   }
 }
+
+fn arrival(trial: messages.TrialId, ask: messages.Ask) -> Event {
+  :arrived(:request(messages.Request { router: 0, trial, ask }))
+}
+
+test "a confirmation is only late if its own trial has reverted" {
+  reverted = Set.of([1])
+  expect counted_as(arrival(1, :confirm), reverted) == :late_confirmation
+  expect counted_as(each(arrival(2, :confirm), arrival(1, :probe)), reverted) is none
+}
+
+expect counted_as(:crashed(:router(0)), Set()) == :router_crash
+expect counted_as(:crashed(:controller), Set()) == :controller_crash

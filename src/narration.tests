@@ -1,0 +1,8 @@
+import ./messages { Ask, Request }
+
+// main.tests has whole timelines. These are the lines that none of those spells out.
+fn sent(ask: Ask) -> Event { :sent(:request(Request { router: 1, trial: 5, ask })) }
+
+expect describe(:retried(1)) == ("operator", "releases the hold, to try router 2 again")
+expect describe(sent(:probe)) == ("network", `"probe" for trial 5, to router 2: sent`)
+expect describe(sent(:confirm)) == ("network", `"confirm" for trial 5, to router 2: sent`)
