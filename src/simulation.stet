@@ -45,8 +45,42 @@ pub type Simulation {
   down: Set<Node> = Set(),
   unread: Deque<Entry> = Deque(),
 }
+  // The agenda stays in order, and only a step takes anything off it.
+  claim every method {
+    if is_heap(old @agenda.items(), is_sooner) { is_heap(@agenda.items(), is_sooner) }
+  }
+  claim every method except [next, step] {
+    every planned in old @agenda.items() { @agenda.items().has(planned) }
+  }
+
+// Each node that's down has a restart on the agenda, and each other router that's running a trial
+// has a timer there for its deadline.
+pub spec fn Simulation.has_its_timers(self) -> Bool {
+  is_heap(@agenda.items(), is_sooner)
+    and every node in @down {
+      any planned in @agenda.items() { planned.action == :restart(node) }
+    }
+    and every index, node in @fleet.routers {
+      if node.trial is some(trial) and not @down.has(:router(index)) {
+        has_timer(@agenda.items(), index, trial.deadline)
+      }
+    }
+}
+
+spec fn has_timer(agenda: [Planned], index: Int, deadline: Duration) -> Bool {
+  any planned in agenda {
+    planned.action is :router_timer(router) and router == index and planned.at == deadline
+  }
+}
+
+// No trial is running, and the rollout is finished or held.
+spec fn is_at_rest(fleet: Fleet) -> Bool {
+  not fleet.controller.is_rolling() and every node in fleet.routers { node.trial is none }
+}
 
 pub fn Simulation.new(take scenario: Scenario) -> Simulation {
+  claim result.has_its_timers()
+
   rng = random.new(scenario.seed)
   fleet = Fleet.new(scenario.settings)
   var simulation = Simulation { scenario, rng, fleet }
@@ -56,7 +90,15 @@ pub fn Simulation.new(take scenario: Scenario) -> Simulation {
 
 // Returns the next thing that happens, or none once every timer and message is spent.
 pub fn Simulation.next(edit self) -> Entry? {
+  proved require @has_its_timers()
+  claim @has_its_timers()
+
+  // A run can't end with anything left undecided.
+  claim if result is none { is_at_rest(@fleet) }
+
   while @unread.is_empty() {
+    invariant @has_its_timers()
+
     if not @step() { return none }
   }
 
@@ -65,6 +107,15 @@ pub fn Simulation.next(edit self) -> Entry? {
 
 // Returns false if there's nothing left to do.
 fn Simulation.step(edit self) -> Bool {
+  proved require @has_its_timers()
+  claim @has_its_timers()
+  claim if not result { is_at_rest(@fleet) }
+
+  // The clock never passes the deadline of a trial that's running on a router that's up.
+  claim every index, node in old @fleet.routers {
+    if node.trial is some(trial) and not (old @down).has(:router(index)) { @now <= trial.deadline }
+  }
+
   // A node that's down hears nothing and does nothing, and the operator can't use it. It comes back
   // with only what it had saved.
   spec was = old @fleet
@@ -107,6 +158,8 @@ fn Simulation.step(edit self) -> Bool {
 }
 
 fn Simulation.plan(edit self, delay: Duration, action: Action) {
+  claim @agenda.items().has(Planned { at: @now + delay, order: old @planned_count, action })
+
   @agenda.push(Planned { at: @now + delay, order: @planned_count, action }, is_sooner)
   @planned_count += 1
 }
@@ -117,6 +170,8 @@ fn Simulation.note(edit self, event: Event) { @unread.push_back(Entry { at: @now
 fn Simulation.long_time(self) -> Duration { @scenario.settings.patience() * 2 }
 
 fn Simulation.send(edit self, message: Message, delivery: Action) {
+  claim if (old self).has_its_timers() { @has_its_timers() }
+
   @note(:sent(message))
   straggler_delay = @long_time()
   delays = @scenario.network.delays(edit @rng, straggler_delay)
@@ -168,9 +223,17 @@ fn Simulation.wake_router(edit self, index: Size) {
 }
 
 fn Simulation.deliver_request(edit self, message: Size) {
+  claim @fleet.controller == old @fleet.controller and @fleet.requests == old @fleet.requests
+  claim every index, node in old @fleet.routers {
+    if @down.has(:router(index)) { @fleet.routers.get(index) == node }
+  }
+
+  claim if (old self).has_its_timers() { @has_its_timers() }
+
   request = @fleet.requests[message]
   if @down.has(:router(request.router)) { return @note(:dropped(:request(request), :node_down)) }
   @wake_router(request.router)  // A timer that's due at this very moment goes first.
+  prove if (old self).has_its_timers() { @has_its_timers() }
 
   before = @fleet.routers[request.router]
   delivery = @fleet.deliver_request(message, @now)
@@ -182,6 +245,7 @@ fn Simulation.deliver_request(edit self, message: Size) {
     }
   )
   @watch_router(request.router, before)
+  prove if (old self).has_its_timers() { @has_its_timers() }
 
   match delivery {
     :unheard | :ignored => {}
@@ -192,6 +256,10 @@ fn Simulation.deliver_request(edit self, message: Size) {
 
 // Notes how a router has changed, and sets its timer if it has begun a trial.
 fn Simulation.watch_router(edit self, index: Size, before: Router) {
+  claim if @fleet.routers[index].trial is some(trial) and before.trial != trial {
+    has_timer(@agenda.items(), index, @now + (trial.deadline - @now))
+  }
+
   after = @fleet.routers[index]
   if before.trial is not none and after.trial is none {
     ended = before.saved.newest_trial
@@ -252,6 +320,8 @@ fn Simulation.short_or_long(edit self, short: Duration, long: Duration) -> Durat
 }
 
 fn Simulation.crash(edit self, node: Node) {
+  claim if (old self).has_its_timers() { @has_its_timers() }
+
   if @down.has(node) { return }
   @down.add(node)
   @note(:crashed(node))
