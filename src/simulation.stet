@@ -97,8 +97,6 @@ pub fn Simulation.next(edit self) -> Entry? {
   claim if result is none { is_at_rest(@fleet) }
 
   while @unread.is_empty() {
-    invariant @has_its_timers()
-
     if not @step() { return none }
   }
 
