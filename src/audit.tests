@@ -129,6 +129,8 @@ test "moving on from a hold, or on an earlier trial's report, is noticed" {
 }
 
 test "turning to the wrong router is noticed" {
+  // Every router has factory already, so all that's wrong here is which one the controller names.
+  expect after_start(:factory, [(2s, hear_kept), (2s, :moved_on(1))]) == :moves_on
   expect after_start(:dns, [(1s, confirm), (1s, keep), (2s, hear_kept), (2s, :moved_on(1))])
     == :moves_on
   expect after_start(:dns, [(1s, :sent(:request(Request { router: 1, trial: 2, ask: :probe })))])
