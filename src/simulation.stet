@@ -96,6 +96,12 @@ pub fn Simulation.next(edit self) -> Entry? {
   // A run can't end with anything left undecided.
   claim if result is none { is_at_rest(@fleet) }
 
+  // Only the operator ends a hold, and only a restart makes a node forget anything.
+  claim never uses Fleet.start except [Simulation.operate]
+  claim never uses Fleet.retry except [Simulation.operate]
+  claim never uses Fleet.restart_controller except [Simulation.restart]
+  claim never uses Fleet.restart_router except [Simulation.restart]
+
   while @unread.is_empty() {
     if not @step() { return none }
   }
