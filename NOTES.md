@@ -23,7 +23,8 @@
 - A router that crashes in a trial reverts as it boots, even if the trial had time left. Until then
   it runs nothing.
 - The controller repeats a request every tenth of the limit. It calls the outcome unknown three
-  limits after the trial began, or after its own latest restart.
+  limits after the trial began, or after its own latest restart. A report that arrives at that very
+  moment is too late.
 - After an unknown outcome, the router may have either configuration. The summary's last lines show
   what the routers really run, which the controller may not know.
 - The simulated operator acts one limit after a rollout stops, or later if the controller is down. A

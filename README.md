@@ -38,6 +38,7 @@ More to try:
 
 The same options and seed always give the same run. The exit code is 1 if `run` left a rollout held,
 2 for a wrong command line, 3 if output was lost, and 4 if a rule was broken, which would be a bug.
+If the reader of `run`'s output stops early, as `head` does, the code is the usual 141.
 
 ## How it works
     controller                                router
@@ -58,24 +59,47 @@ src/simulation.stet chooses what happens next, and src/audit.stet watches. NOTES
 that must always hold, and the choices that the spec left open.
 
 ## What's proved
-These hold for any number of routers, and any order of lost, late and repeated messages, timers and
-crashes. They take for granted that a node's save is all or nothing and lasts, and that nobody
-forges or alters a message.
+**The nodes' rules.** These hold for any number of routers, and any order of lost, late and repeated
+messages, timers and crashes. They take for granted that a node's save is all or nothing and lasts,
+and that nobody forges or alters a message.
 
-- No router ever keeps a configuration that cuts its link, in either direction.
+- No router ever keeps a configuration that cuts its link, in either direction. Which ones do that
+  is a table, which is only tested.
 - A router is on its last confirmed configuration when it boots, and when its timer fires at or
   after the trial's deadline.
 - A router's confirmed configuration changes only on a confirmation that names the running trial
-  and comes before its deadline. No message extends a trial or restarts one that has ended.
-- The controller moves on only when the current router reports the current trial as kept, and every
-  router that it counts as done is running the change.
+  and comes before its deadline. Such a confirmation always keeps the trial, if the router hears it.
+- No message extends a trial or restarts one that has ended, and none but its own confirmation ends
+  one early. A router answers only about its newest trial, and truthfully.
+- The controller moves on exactly when the current router reports the current trial as kept, and
+  every router that it counts as done is running the change.
 - A rollout that's under way is held when that router reports a revert, or when the controller's
-  timer finds that its patience has run out. A held rollout sends nothing, and no report, timer or
-  crash releases it.
+  timer fires three limits or more after the trial began or the controller last restarted. Nothing
+  that it hears about the trial changes that time, and it never sets its timer for later.
+- A held rollout sends nothing, and no report, timer or crash releases it.
+
+**The simulation.** These hold for every scenario and seed.
+
+- The clock never passes a trial's deadline while the trial is running and its router is up.
+- A node that's down doesn't change, so neither a message, a timer nor the operator acts on it. It
+  comes back with only what it had saved.
+- A run can't end with a trial still running, or with a rollout that's under way. That every run
+  does end is only tested.
+
+**The command.** These are about the code that main returns, which a closed pipe overrides.
+
+- Every event that the simulation gives out is shown to the audit, and no command runs a simulation
+  without it. If the audit finds a breach, the exit code is 4, or 3 if output was lost too.
+- Unless a rule was broken or output was lost, `run` exits with 1 if any rollout in its summary was
+  left held, and with 0 if none was. That the summary lists every rollout rightly is only tested.
+
+Nothing is proved about panics, or about running out of memory.
 
 ## What's only checked or tested
-- **Checked on every run,** by an audit of its events: that each timer really fires, so every
-  unconfirmed trial does end by its limit or at the restart, and that every rollout ends finished or
-  held. The audit checks the five rules in NOTES.md again too.
-- **Tested:** that harmless changes do get through, how long the controller waits, the network's
-  faults, the audit itself, the command line and all that's printed.
+- **Checked on every run:** the audit checks the five rules in NOTES.md again, from the events.
+- **Tested:** that the audit's checks notice each kind of breach, and that the events tell what the
+  nodes really did.
+- **Tested, on generated and stormy runs:** that the simulation fires the controller's timer on
+  time, when the operator acts and how often they retry, and how long a node is down.
+- **Tested:** that harmless changes do get through, that each of the network's faults and each kind
+  of crash really happens, the command line and what's printed.
