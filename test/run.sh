@@ -39,4 +39,8 @@ if [ -w /dev/full ]; then
   code=0
   "$PROGRAM" run dns > /dev/full 2> err || code=$?
   [ "$code" = 3 ] || { echo "exited with $code on a full disk: $(cat err)"; exit 1; }
+
+  code=0
+  "$PROGRAM" --help > /dev/full 2> err || code=$?
+  [ "$code" = 3 ] || { echo "--help exited with $code on a full disk: $(cat err)"; exit 1; }
 fi
