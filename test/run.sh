@@ -34,13 +34,28 @@ mv out first
 exits 1 run dns vlan --messages --crash 50 --seed 7
 cmp first out
 
-# Lost output mustn't look like a finished rollout, or a held one.
-if [ -w /dev/full ]; then
-  code=0
-  "$PROGRAM" run dns > /dev/full 2> err || code=$?
-  [ "$code" = 3 ] || { echo "exited with $code on a full disk: $(cat err)"; exit 1; }
+# Lost output mustn't look like a finished rollout, a held one or a crash. Whatever a command line
+# prints, it exits with 3 if that can't be written.
+reports_lost_output() {
+  "$PROGRAM" "$@" > out 2> err || true
+  [ -s out ] || return 0
 
   code=0
-  "$PROGRAM" --help > /dev/full 2> err || code=$?
-  [ "$code" = 3 ] || { echo "--help exited with $code on a full disk: $(cat err)"; exit 1; }
-fi
+  "$PROGRAM" "$@" >&- 2> err || code=$?
+  [ "$code" = 3 ] || { echo "$*: exited with $code with no output open: $(cat err)"; exit 1; }
+
+  [ -w /dev/full ] || return 0
+  code=0
+  "$PROGRAM" "$@" > /dev/full 2> err || code=$?
+  [ "$code" = 3 ] || { echo "$*: exited with $code on a full disk: $(cat err)"; exit 1; }
+}
+
+# The commands come from the help, so that a new one is tried too.
+exits 0 --help
+commands=$(sed -n 's/^  \([a-z][a-z]*\) .*/\1/p' out)
+[ -n "$commands" ] || { echo "no commands in: $(cat out)"; exit 1; }
+for command in $commands help ""; do
+  for arguments in "" dns shutdown "dns --quiet" "dns --messages" run --help -h; do
+    reports_lost_output $command $arguments
+  done
+done
