@@ -103,7 +103,15 @@ fn sweep(take scenario: Scenario, options: Sweep) -> u8 {
   0
 }
 
-fn perform(rollout: Rollout) -> u8 {
+// cli can print the help by itself, but then losing it would exit with the code for a panic.
+fn help_or_refuse(stop: cli.Error) -> u8 {
+  if stop.reason != :help { return cli.report(stop) }
+  io.write_stdout(stop.help.map(line => "{line}\n").join(""))
+  0
+}
+
+fn perform() -> u8 {
+  rollout = cli.read<Rollout>("rollout", prints_help: false) catch e { return help_or_refuse(e) }
   match rollout.command {
     :run(configs, options) => run(rollout.scenario(configs), options)
     :sweep(configs, options) => sweep(rollout.scenario(configs), options)
@@ -123,8 +131,7 @@ fn main() -> u8 {
   claim if perform failed io.Error(_) { result == 3 }
   claim every run(_, _) returned code { result == code }
 
-  rollout = cli.read<Rollout>("rollout") catch e { return cli.report(e) }
-  perform(rollout) catch e {
+  perform() catch e {
     match e {
       io.Error(error) => io.report(exit_output_lost, "rollout: {error}")
       audit.Breach(breach) => io.report(

@@ -167,6 +167,18 @@ test "configs lists every configuration" with scenarios {
   })
 }
 
+test "--help describes the program, or the command that it follows" with scenarios {
+  (arguments, usage) = each(
+    ("--help", "usage: rollout [options] COMMAND"),
+    ("sweep -h", "usage: rollout sweep [options] CONFIGS..."),
+  )
+  with_tool(() => {
+    help = run_command(arguments)
+    expect help.exit_code == 0 and help.stderr == ""
+    expect help.stdout.lines()[0] == usage and help.stdout.ends_with("\n  -h, --help\n")
+  })
+}
+
 test "a wrong command line is refused" with scenarios {
   arguments = each(
     "run",
