@@ -34,6 +34,9 @@
 - Each router has its own link to the controller, so cutting one off doesn't cut off another.
 - The nodes' saved state lives in the simulation, and the program writes no files. They share the
   simulated clock, but no rule compares one node's time with another's.
+- `--crash` is drawn twice as the controller first offers a trial: for that router, and for the
+  controller. The crash comes within one limit or three times `--delay`, whichever is longer, and
+  the trial may be over by then. So even with `--crash 100`, many trials aren't interrupted.
 - A node that crashes is down for up to six limits.
 - `--limit` is from 10ms to 1h, `--delay` from 1ms to 1h, and `--routers` at most a million. A run
   keeps all of its messages in memory, which for a million routers is about 320 MB with the default

@@ -23,7 +23,7 @@ data Rollout {
   repeat: Percent = 10,   // the chance that it arrives twice
   straggle: Percent = 5,  // the chance that it's up to six limits late
   delay: Delay = 200ms,   // the longest that it takes otherwise
-  crash: Percent = 10,    // each node's chance of a crash in a trial
+  crash: Percent = 10,    // the chance of a crash during or after each trial
   seed: Int = 1,          // the same seed gives the same run
 }
 

@@ -13,7 +13,7 @@ pub data Scenario {
   retries: Size,          // how many times the operator retries at each router before giving up
   settings: Settings,
   network: Network,
-  crash: Percent,  // the chance in each trial that its router crashes, and that the controller does
+  crash: Percent,  // each trial's chance of bringing a crash of its router, and of the controller
   seed: Int,
 }
 
@@ -307,7 +307,7 @@ fn Simulation.start_next_rollout(edit self) {
 }
 
 // This is called as each trial begins. Crashes that were spread over the whole run would nearly all
-// hit routers that have nothing to lose.
+// hit routers that have nothing to lose. A quick trial may still be over before its crash comes.
 fn Simulation.plan_crashes(edit self) {
   for node in [Node.controller, Node.router(@fleet.controller.saved.done)] {
     if happens(edit @rng, @scenario.crash) {

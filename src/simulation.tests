@@ -83,7 +83,7 @@ test "a router that crashes in a trial comes back on its confirmed configuration
   expect interrupted >= 5
 }
 
-test "with enough retries, a harmless change gets through a crash in every trial" (seed: Int) {
+test "with enough retries, a harmless change gets through two crashes per trial" (seed: Int) {
   var simulation =
     Simulation(Scenario { ..scenario([:dns], perfect, seed), crash: 100, retries: 100 })
   _ = simulation.finish()
@@ -315,4 +315,30 @@ test "crashes are planned for each router's trial, and for each retry" {
 
   retried = history(Scenario { ..scenario([:shutdown]), crash: 100, retries: 20 })
   expect times_of(retried, :crashed(each(Node.controller, Node.router(0)))).size > 10
+}
+
+test "a trial's crashes come within one limit or three delays, which may be after it has ended" {
+  (delay, longest) = each((200ms, 10s), (4s, 12s))
+  var latest = 0s, in_trial = 0, after_trial = 0
+  for seed in 0..100 {
+    entries = history(Scenario {
+      ..scenario([:dns], Network { ..perfect, delay }, seed),
+      settings: Settings { routers: 1, limit: 10s },
+      crash: 100,
+    })
+
+    [controller_crash] = times_of(entries, :crashed(:controller)) else panic("one crash")
+    [router_crash] = times_of(entries, :crashed(:router(0))) else panic("one crash")
+    latest = max(latest, max(controller_crash, router_crash))
+
+    started = times_of(entries, :trial_started(0, 1, :dns)).first() else continue
+    ended = entries.first_where(
+      entry => entry.event is :trial_kept(_, _, _) | :trial_reverted(_, _, _)
+    ) else panic("the trial never ended")
+    if started < router_crash < ended.at { in_trial += 1 }
+    if router_crash > ended.at { after_trial += 1 }
+  }
+
+  expect longest - 1s < latest <= longest
+  expect in_trial > 0 and after_trial > 0
 }
