@@ -32,7 +32,7 @@ pub type Controller {
   pub readonly saved: Saved,
   pub readonly stage: Stage,
   send_at: Duration,
-  give_up_at: Duration,
+  pub readonly give_up_at: Duration,
 }
   // Once a trial has begun, nothing that the controller hears or does buys it more time, or less.
   claim every method {

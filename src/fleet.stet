@@ -41,6 +41,21 @@ pub type Fleet {
     every index, node in @routers { node.saved == (old @routers)[index].saved }
   }
 
+  // Only a restart changes when the controller gives up on a trial.
+  claim every method except [restart_controller] {
+    if @controller.saved.trial == old @controller.saved.trial {
+      @controller.give_up_at == old @controller.give_up_at
+    }
+  }
+
+  // What happens at the controller leaves the routers alone, and the other way around.
+  claim every method except [tick_router, deliver_request, restart_router] {
+    @routers == old @routers
+  }
+  claim every method except [start, retry, tick_controller, deliver_report, restart_controller] {
+    @controller == old @controller
+  }
+
   // The rest are the reasons why the rules about lockouts and done routers go on being true.
   claim every node in @routers { agrees_with(node, @controller.saved) }
   claim every request in @requests { is_safe(request, @routers, @controller.saved) }
@@ -163,6 +178,20 @@ pub fn Fleet.deliver_request(edit self, message: Size, now: Duration) -> Deliver
       and sent.trial == was.saved.newest_trial
       and was.trial is some(trial)
       and now < trial.deadline
+  }
+
+  // Nothing but its own confirmation ends or alters a trial that has time left.
+  claim if was.trial is some(trial)
+      and now < trial.deadline
+      and not (sent.ask is :confirm and sent.trial == was.saved.newest_trial) {
+    @routers[sent.router] == was
+  }
+
+  // The report that goes back is the router's own answer.
+  claim if result is :answered(report) {
+    any Router.receive(_, _, _) returned some(answer) {
+      @reports.get(report) == Report { router: sent.router, trial: sent.trial, answer }
+    }
   }
 
   request = @requests[message]
