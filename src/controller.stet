@@ -51,6 +51,8 @@ spec fn Controller.is_fresh(self, now: Duration) -> Bool {
 
 // A new fleet looks like one where the factory configuration has been rolled out.
 pub fn Controller.new(settings: Settings) -> Controller {
+  claim result.settings == settings
+
   saved = Saved { config: :factory, done: settings.routers, trial: 0, hold: none }
   Controller.boot(settings, saved, 0s)
 }

@@ -56,6 +56,12 @@ pub type Fleet {
     @controller == old @controller
   }
 
+  // Every offer is for the limit that the fleet was made with.
+  claim every method { @controller.settings == old @controller.settings }
+  claim every request in @requests {
+    if request.ask is :offer(_, limit) { limit == @controller.settings.limit }
+  }
+
   // The rest are the reasons why the rules about lockouts and done routers go on being true.
   claim every node in @routers { agrees_with(node, @controller.saved) }
   claim every request in @requests { is_safe(request, @routers, @controller.saved) }
@@ -105,6 +111,8 @@ spec fn is_true(report: Report, routers: [Router]) -> Bool {
 }
 
 pub fn Fleet.new(settings: Settings) -> Fleet {
+  claim result.controller.settings == settings
+
   Fleet {
     controller: Controller.new(settings),
     routers: List.filled(settings.routers, Router.boot(router.Saved {})),
@@ -185,6 +193,11 @@ pub fn Fleet.deliver_request(edit self, message: Size, now: Duration) -> Deliver
       and now < trial.deadline
       and not (sent.ask is :confirm and sent.trial == was.saved.newest_trial) {
     @routers[sent.router] == was
+  }
+
+  // A trial that it begins has exactly the limit to run.
+  claim if @routers[sent.router].trial is some(trial) and was.trial != trial {
+    trial.deadline == now + @controller.settings.limit
   }
 
   // The report that goes back is the router's own answer.

@@ -45,6 +45,8 @@ pub type Simulation {
   down: Set<Node> = Set(),
   unread: Deque<Entry> = Deque(),
 }
+  claim @fleet.controller.settings == @scenario.settings
+
   // The agenda stays in order, and only a step takes anything off it.
   claim every method {
     if is_heap(old @agenda.items(), is_sooner) { is_heap(@agenda.items(), is_sooner) }
@@ -70,6 +72,14 @@ pub spec fn Simulation.has_its_timers(self) -> Bool {
 spec fn has_timer(agenda: [Planned], index: Int, deadline: Duration) -> Bool {
   any planned in agenda {
     planned.action is :router_timer(router) and router == index and planned.at == deadline
+  }
+}
+
+spec fn new_trials_end_at(deadline: Duration, before: [Router], after: [Router]) -> Bool {
+  every index, node in after {
+    if node.trial is some(trial) and before.get(index)?.trial != trial {
+      trial.deadline == deadline
+    }
   }
 }
 
@@ -119,6 +129,9 @@ fn Simulation.step(edit self) -> Bool {
   claim every index, node in old @fleet.routers {
     if node.trial is some(trial) and not (old @down).has(:router(index)) { @now <= trial.deadline }
   }
+
+  // That deadline is one limit after the router begins the trial.
+  claim new_trials_end_at(@now + @scenario.settings.limit, old @fleet.routers, @fleet.routers)
 
   // A node that's down hears nothing and does nothing, and the operator can't use it. It comes back
   // with only what it had saved.
@@ -232,6 +245,7 @@ fn Simulation.deliver_request(edit self, message: Size) {
     if @down.has(:router(index)) { @fleet.routers.get(index) == node }
   }
 
+  claim new_trials_end_at(@now + @scenario.settings.limit, old @fleet.routers, @fleet.routers)
   claim if (old self).has_its_timers() { @has_its_timers() }
 
   request = @fleet.requests[message]
