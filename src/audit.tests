@@ -121,6 +121,21 @@ test "moving on for any other report is noticed, though the router did keep the 
     == :moves_on
 }
 
+test "acting on a message that was dropped is noticed, even just after a copy arrived" {
+  drop = each(events.Drop.all)
+  lose_confirm = Event.dropped(request(2, :confirm), drop)
+  expect after_start(:dns, [(1s, confirm), (2s, lose_confirm), (2s, keep)]) == :named_trial
+
+  lose_kept = Event.dropped(report(2, :kept), drop)
+  expect after_start(:dns, [
+    (1s, confirm),
+    (1s, keep),
+    (2s, hear_kept),
+    (3s, lose_kept),
+    (3s, :moved_on(0)),
+  ]) == :moves_on
+}
+
 test "moving on from a hold, or on an earlier trial's report, is noticed" {
   var history: List<(Duration, Event)> = [(1s, confirm), (1s, keep), (30s, give_up)]
   if each(true, false) { history.push((40s, :retried(0))) }
