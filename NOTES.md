@@ -1,6 +1,14 @@
 # Notes
 
 ## Open questions
+- **May an offer that arrives after the hold still start its trial?** Here it does, since the router
+  can't tell that it's late. So a router can be cut off for one limit while the rollout is held, or
+  after the operator has gone on, and then it reverts. To see it, try
+  `run shutdown --straggle 100 --loss 80 --seed 10`. Refusing such an offer would take clocks that
+  agree, or another round trip before each trial.
+- **Should `--retries` have a limit?** Here it has none, and a configuration that cuts the link uses
+  every retry, at 0.4 to 1 GB for each million. So a huge number, meant as "keep trying", runs out
+  of memory. The alternatives are a limit, or forgetting the messages that have been delivered.
 - **Does a late "kept" release a hold?** The spec doesn't say. Here it doesn't: the operator may
   already be acting on the hold, so only the operator ends it.
 - **May a newer trial replace one that's still running?** Here it may not, since the older one would
@@ -23,10 +31,11 @@
 - A router that crashes in a trial reverts as it boots, even if the trial had time left. Until then
   it runs nothing.
 - The controller repeats a request every tenth of the limit. It calls the outcome unknown three
-  limits after the trial began, or after its own latest restart. A report that arrives at that very
-  moment is too late.
-- After an unknown outcome, the router may have either configuration. The summary's last lines show
-  what the routers really run, which the controller may not know.
+  limits after it first offered the trial, or after its own latest restart. A report that arrives at
+  that very moment is too late.
+- After an unknown outcome, the router may have either configuration, and a confirmation that's
+  already on its way may still keep the trial. The summary's last lines show what the routers really
+  run, which the controller may not know.
 - The simulated operator acts one limit after a rollout stops, or later if the controller is down. A
   retry is a new trial on the same router, and `--retries` counts afresh for each router.
 - With no retries left, the operator abandons a held rollout and starts the next configuration on

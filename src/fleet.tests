@@ -70,6 +70,26 @@ test "a straggling confirmation doesn't approve a newer trial that cuts the link
   expect fleet.running() == [:factory]
 }
 
+test "an offer that arrives after the hold still starts its trial, which only reverts" {
+  var fleet = fleet_rolling(:shutdown)
+  straggler = fleet.send(0s)
+  fleet.settle(30s)
+  expect fleet.controller.saved.hold == :unknown
+
+  fleet.relay(straggler, 35s)
+  expect fleet.running() == [:shutdown] and fleet.controller.saved.hold == :unknown
+
+  // The next rollout has to wait for that trial's whole limit.
+  fleet.start(:dns, 40s)
+  fleet.tick_router(0, 44s)
+  fleet.settle(44s)
+  expect fleet.running() == [:shutdown]
+  fleet.tick_router(0, 45s)
+  expect fleet.running() == [:factory]
+  fleet.settle(45s)
+  expect fleet.running() == [:dns] and fleet.controller.saved.done == 1
+}
+
 test "a change that was kept isn't counted until the router's report arrives" {
   var fleet = fleet_rolling(:dns, routers: 2)
   _ = fleet.deliver_request(fleet.withhold_confirmation(), 0s)
