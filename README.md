@@ -38,7 +38,8 @@ More to try:
 
 The same options and seed always give the same run. The exit code is 1 if `run` left a rollout held,
 2 for a wrong command line, 3 if output was lost, and 4 if a rule was broken, which would be a bug.
-If the reader of `run`'s output stops early, as `head` does, the code is the usual 141.
+If the reader of `run`'s output stops early, as `head` does, the code is the usual 141. A run that's
+too large for memory exits with 102, or is killed by the system.
 
 ## How it works
     controller                                router
@@ -65,18 +66,20 @@ and that nobody forges or alters a message.
 
 - No router ever keeps a configuration that cuts its link, in either direction. Which ones do that
   is a table, which is only tested.
-- A router is on its last confirmed configuration when it boots, and when its timer fires at or
-  after the trial's deadline.
+- A trial's deadline is one limit after its router begins it. The router is on its last confirmed
+  configuration when it boots, and when its timer fires at or after that deadline.
 - A router's confirmed configuration changes only on a confirmation that names the running trial
   and comes before its deadline. Such a confirmation always keeps the trial, if the router hears it.
 - No message extends a trial or restarts one that has ended, and none but its own confirmation ends
   one early. A router answers only about its newest trial, and truthfully.
-- The controller moves on exactly when the current router reports the current trial as kept, and
-  every router that it counts as done is running the change.
+- A rollout that's under way moves on exactly when the current router reports the current trial as
+  kept, and every router that the controller counts as done is running the change.
 - A rollout that's under way is held when that router reports a revert, or when the controller's
-  timer fires three limits or more after the trial began or the controller last restarted. Nothing
-  that it hears about the trial changes that time, and it never sets its timer for later.
-- A held rollout sends nothing, and no report, timer or crash releases it.
+  timer fires three limits or more after it first offered the trial or last restarted. Nothing that
+  it hears about the trial changes that time, and it never sets its timer for later. Until the timer
+  fires, a report still counts.
+- A held rollout sends nothing, and no report, timer or crash releases it. What it sent earlier may
+  still arrive, and start or confirm a trial.
 
 **The simulation.** These hold for every scenario and seed.
 
@@ -96,7 +99,8 @@ and that nobody forges or alters a message.
 Nothing is proved about panics, or about running out of memory.
 
 ## What's only checked or tested
-- **Checked on every run:** the audit checks the five rules in NOTES.md again, from the events.
+- **Checked on every run:** the audit checks the five rules in NOTES.md again, from the events. It
+  checks that an unknown outcome ends in a hold, but not how soon.
 - **Tested:** that the audit's checks notice each kind of breach, and that the events tell what the
   nodes really did.
 - **Tested, on generated and stormy runs:** that the simulation fires the controller's timer on
