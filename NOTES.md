@@ -1,18 +1,7 @@
 # Notes
 
 ## Open questions
-- **May an offer that arrives after the hold still start its trial?** Here it does, since the router
-  can't tell that it's late. So a router can be cut off for one limit while the rollout is held, or
-  after the operator has gone on, and then it reverts. To see it, try
-  `run shutdown --straggle 100 --loss 80 --seed 10`. Refusing such an offer would take clocks that
-  agree, or another round trip before each trial.
-- **Should `--retries` have a limit?** Here it has none, and a configuration that cuts the link uses
-  every retry, at 0.4 to 1 GB for each million. So a huge number, meant as "keep trying", runs out
-  of memory. The alternatives are a limit, or forgetting the messages that have been delivered.
-- **Does a late "kept" release a hold?** The spec doesn't say. Here it doesn't: the operator may
-  already be acting on the hold, so only the operator ends it.
-- **May a newer trial replace one that's still running?** Here it may not, since the older one would
-  then end without the router going back. The router ignores the offer until its trial is over.
+None.
 
 ## What must always hold
 1. **I can't lock myself out.** No router ever keeps a configuration that cuts its link to the
@@ -25,8 +14,19 @@
    router that the controller counts as done really has the change.
 5. **If the router reverted, or nobody knows, the rollout is held,** and stays held until I act,
    even if the controller crashes.
+6. **A finished rollback has taken the change off for good.** Once the controller says that it has
+   finished, every router runs the earlier configuration, and no late or repeated message or crash
+   brings the abandoned change back, even as a trial.
+
+Rules 1 to 5 hold for a rollback as they do for a rollout, and every run is checked against them.
 
 ## Other rules
+- An offer that arrives after the hold still starts its trial, since the router can't tell that it's
+  late. So a router can be cut off for one limit while the rollout is held, and then it reverts.
+- A newer trial waits for one that's still running: the router ignores the offer until that's over.
+- A late "kept" doesn't release a hold. Only the operator does.
+- `--retries` has no limit. A configuration that cuts the link uses every retry, at 0.4 to 1 GB for
+  each million, so a huge number runs out of memory.
 - A confirmation that arrives exactly at the deadline is too late.
 - A router that crashes in a trial reverts as it boots, even if the trial had time left. Until then
   it runs nothing.
@@ -38,8 +38,8 @@
   run, which the controller may not know.
 - The simulated operator acts one limit after a rollout stops, or later if the controller is down. A
   retry is a new trial on the same router, and `--retries` counts afresh for each router.
-- With no retries left, the operator abandons a held rollout and starts the next configuration on
-  the command line, at the first router. Routers that kept the abandoned change aren't rolled back.
+- With no retries left and no `--rollback`, the operator abandons a held rollout and starts the next
+  configuration on the command line, at the first router. Routers that kept the change still have it.
 - Each router has its own link to the controller, so cutting one off doesn't cut off another.
 - The nodes' saved state lives in the simulation, and the program writes no files. They share the
   simulated clock, but no rule compares one node's time with another's.
@@ -50,3 +50,21 @@
 - `--limit` is from 10ms to 1h, `--delay` from 1ms to 1h, and `--routers` at most a million. A run
   keeps all of its messages in memory, which for a million routers is about 320 MB with the default
   faults, and gigabytes with heavy ones.
+
+With `--rollback`:
+- A run is the same as without it until the operator would abandon a held rollout. They then start a
+  rollback to the earlier configuration: that of the last rollout that finished, or else factory.
+- It goes down to router 1, one router at a time. It begins at the held router if any of this
+  rollout's trials there was held as unknown, whatever was heard or tried afterwards. Otherwise it
+  begins at the router before, and if there's none it finishes at once. No other router gets a trial.
+- Each router gets an ordinary trial with a new number, and the usual timers and faults, even if the
+  abandoned configuration is the same as the earlier one. `--retries` counts afresh for each router
+  of the rollback, including the first. A controller that crashes carries on where it was.
+- After a rollback finishes, the operator starts the next configuration after the usual wait. If one
+  is held with no retries left, they stop for good, and later configurations are "not started".
+- The summary gives the reason for the rollout's last hold, and also for the rollback's if that was
+  left held.
+- `run` exits with 5 if a rollback was left held, or else with 1 if any rollout was rolled back.
+  Codes 2, 3 and 4 come first.
+- `sweep` also counts the rollbacks that finished and those left held. A rollback's holds, trials,
+  crashes and messages count in the other rows, but it isn't one of the "rollouts finished".
