@@ -2,6 +2,7 @@
 //
 // For each router in turn it offers a trial, probes the router over the trial's configuration, and
 // then confirms. It repeats the current request until there's an answer or its patience runs out.
+// A rollback does the same with the earlier configuration, and takes the routers in reverse.
 import ./configs { Config }
 import ./messages { Ask, Report, Request }
 
@@ -17,13 +18,24 @@ pub fn Settings.patience(self) -> Duration { @limit * 3 }
 
 pub type Hold = reverted | unknown
 
+// A rollout that has finished stays in `rollout`.
+pub type Phase = rollout | rollback | rolled_back
+
 // All that survives a crash. It's written in one piece, before the controller sends a request.
 pub data Saved {
-  config: Config,  // what the latest rollout installs
-  done: Size,      // how many routers have kept it, which is also the index of the next one
-  trial: Int,      // the latest trial's number, or 0 before the first
+  config: Config,   // what the latest rollout installs
+  earlier: Config,  // what the last rollout to finish before it installed
+  done: Size,       // how many routers are sure to have `config`, which is the current one's index
+  trial: Int,       // the latest trial's number, or 0 before the first
   hold: Hold?,
+  phase: Phase = :rollout,
+  was_unknown: Bool = false,  // whether any trial at the current router was held as unknown
 } where trial >= 0
+
+// What the current router is offered.
+pub fn Saved.target(self) -> Config {
+  if @phase == :rollout { @config } else { @earlier }
+}
 
 pub type Stage = offering | probing | confirming
 
@@ -53,7 +65,14 @@ spec fn Controller.is_fresh(self, now: Duration) -> Bool {
 pub fn Controller.new(settings: Settings) -> Controller {
   claim result.settings == settings
 
-  saved = Saved { config: :factory, done: settings.routers, trial: 0, hold: none }
+  saved = Saved {
+    config: :factory,
+    earlier: :factory,
+    done: settings.routers,
+    trial: 0,
+    hold: none,
+  }
+
   Controller.boot(settings, saved, 0s)
 }
 
@@ -71,12 +90,20 @@ pub fn Controller.boot(settings: Settings, saved: Saved, now: Duration) -> Contr
   }
 }
 
-pub fn Controller.is_rolling(self) -> Bool {
-  // The other claims lean on this: a rollout that has begun only ever stops held or finished.
-  claim result
-    == not (@saved.trial == 0 or @saved.hold is not none or @saved.done >= @settings.routers)
+// Whether every router has kept the change, or the change has been rolled back.
+pub spec fn Controller.is_finished(self) -> Bool {
+  @saved.done >= @settings.routers or @saved.phase == :rolled_back
+}
 
-  @saved.trial > 0 and @saved.hold is none and @saved.done < @settings.routers
+// Whether a rollout or a rollback is under way.
+pub fn Controller.is_rolling(self) -> Bool {
+  // The other claims lean on this: once either has begun, it only ever stops held or finished.
+  claim result == not (@saved.trial == 0 or @saved.hold is not none or @is_finished())
+
+  @saved.trial > 0
+    and @saved.hold is none
+    and @saved.done < @settings.routers
+    and @saved.phase != :rolled_back
 }
 
 // When `tick` next has something to do, or none if the rollout is finished or held.
@@ -88,17 +115,24 @@ pub fn Controller.wake_at(self) -> Duration? {
   if @is_rolling() { min(@send_at, @give_up_at) } else { none }
 }
 
-fn Controller.begin_trial(edit self, config: Config, router: Size, now: Duration) {
-  saved = Saved { config, done: router, trial: @saved.trial + 1, hold: none }
+fn Controller.begin_trial(edit self, now: Duration) {
+  saved = Saved { ..@saved, trial: @saved.trial + 1, hold: none }
   self = Controller.boot(@settings, saved, now)
 }
 
 // The operator starts a rollout at the first router, abandoning any earlier one.
 pub fn Controller.start(edit self, config: Config, now: Duration) {
-  claim @saved == Saved { config, done: 0, trial: old @saved.trial + 1, hold: none }
+  spec was = old @saved
+  claim @saved
+    == Saved { config, earlier: @saved.earlier, done: 0, trial: was.trial + 1, hold: none }
   claim @is_fresh(now)
 
-  @begin_trial(config, 0, now)
+  // Only a rollout that reached every router becomes the one to go back to.
+  claim @saved.earlier == if was.done < @settings.routers { was.earlier } else { was.config }
+
+  earlier = if @saved.done >= @settings.routers { @saved.config } else { @saved.earlier }
+  @saved = Saved { config, earlier, done: 0, trial: @saved.trial, hold: none }
+  @begin_trial(now)
 }
 
 // The operator releases a hold, and the same router gets a new trial.
@@ -109,14 +143,50 @@ pub fn Controller.retry(edit self, now: Duration) {
     self == old self
   }
 
-  if @saved.hold is not none { @begin_trial(@saved.config, @saved.done, now) }
+  if @saved.hold is not none { @begin_trial(now) }
+}
+
+// The operator gives up on a held rollout, and has its change taken off again.
+pub fn Controller.roll_back(edit self, now: Duration) {
+  spec was = old @saved
+  spec first = if was.was_unknown { was.done } else { was.done - 1 }
+  claim if was.hold is none or was.phase != :rollout {
+    self == old self
+  } else if first < 0 {
+    @saved == Saved { ..was, phase: :rolled_back, hold: none }
+  } else {
+    @saved == Saved { ..was, phase: :rollback, done: first, trial: was.trial + 1, hold: none }
+      and @is_fresh(now)
+  }
+
+  if @saved.hold is none or @saved.phase != :rollout { return }
+  @saved.hold = none
+  @saved.phase = :rollback
+
+  // After an unknown outcome the router may have the change, even if a later trial reverted, since
+  // it would have reverted to that change. Or a late offer may yet reach it.
+  if @saved.was_unknown { @begin_trial(now) } else { @move_on(now) }
+}
+
+// Turns to the next router, if there is one.
+fn Controller.move_on(edit self, now: Duration) {
+  @saved.was_unknown = false
+  if @saved.phase == :rollout {
+    @saved.done += 1
+  } else if @saved.done > 0 {
+    @saved.done -= 1
+  } else {
+    @saved.phase = :rolled_back
+  }
+
+  if @is_rolling() { @begin_trial(now) }
 }
 
 // Returns the request that's due, if there is one.
 pub fn Controller.tick(edit self, now: Duration) -> Request? {
   // Silence never moves the rollout on, and too much of it holds the rollout.
   claim if (old self).is_rolling() and now >= old @give_up_at {
-    @saved == Saved { ..old @saved, hold: :unknown }
+    @saved == Saved { ..old @saved, hold: :unknown, was_unknown: true }
   } else {
     @saved == old @saved
   }
@@ -132,19 +202,21 @@ pub fn Controller.tick(edit self, now: Duration) -> Request? {
   claim @stage == old @stage
   claim @send_at == if result is none { old @send_at } else { now + @settings.limit / 10 }
   claim if result?.ask is some(:offer(config, limit)) {
-    config == @saved.config and limit == @settings.limit
+    limit == @settings.limit
+      and config == if @saved.phase == :rollback { @saved.earlier } else { @saved.config }
   }
 
   if not @is_rolling() { return none }
   if now >= @give_up_at {
     @saved.hold = :unknown
+    @saved.was_unknown = true
     return none
   }
 
   if now < @send_at { return none }
   @send_at = now + @settings.resend_interval()
   ask: Ask = match @stage {
-    :offering => :offer(@saved.config, @settings.limit)
+    :offering => :offer(@saved.target(), @settings.limit)
     :probing => :probe
     :confirming => :confirm
   }
@@ -156,8 +228,23 @@ pub fn Controller.receive(edit self, report: Report, now: Duration) {
   spec was = old @saved
   spec counts = (old self).is_rolling() and report.router == was.done and report.trial == was.trial
 
-  // It moves on exactly when the current router says that it kept the current trial.
-  claim @saved.done == if counts and report.answer == :kept { was.done + 1 } else { was.done }
+  // It moves on exactly when the current router says that it kept the current trial. A rollout goes
+  // up, and a rollback goes down and finishes after the first router.
+  spec moves = counts and report.answer == :kept
+  spec is_last_back = was.phase == :rollback and was.done == 0
+  claim @saved.done
+    == if not moves or is_last_back {
+      was.done
+    } else if was.phase == :rollout {
+      was.done + 1
+    } else {
+      was.done - 1
+    }
+
+  claim @saved.phase == if moves and is_last_back { Phase.rolled_back } else { was.phase }
+
+  // An unknown outcome is remembered until then, whatever else is heard.
+  claim @saved.was_unknown == (was.was_unknown and not moves)
 
   // No report moves or releases a held rollout.
   claim if was.hold is not none { @saved == was }
@@ -167,8 +254,8 @@ pub fn Controller.receive(edit self, report: Report, now: Duration) {
     == if counts and report.answer == :reverted { some(Hold.reverted) } else { was.hold }
 
   // Only moving on to another router begins a new trial, which is of the same configuration.
-  claim @saved.config == was.config
-  claim if was.done < @saved.done < @settings.routers {
+  claim @saved.config == was.config and @saved.earlier == was.earlier
+  claim if @saved.done != was.done and @saved.done < @settings.routers {
     @saved.trial == was.trial + 1 and @is_fresh(now)
   } else {
     @saved.trial == was.trial
@@ -189,10 +276,7 @@ pub fn Controller.receive(edit self, report: Report, now: Duration) {
     :started => if @stage == :offering { @enter(:probing, now) }
     :reachable => if @stage == :probing { @enter(:confirming, now) }
     :reverted => @saved.hold = :reverted
-    :kept => {
-      @saved.done += 1
-      if @is_rolling() { @begin_trial(@saved.config, @saved.done, now) }
-    }
+    :kept => @move_on(now)
   }
 }
 

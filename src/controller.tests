@@ -126,3 +126,95 @@ test "a retry does nothing unless the rollout is held" {
   controller.retry(1s)
   expect controller == rolling()
 }
+
+fn offer_back(router: Size, trial: TrialId, config: Config = :factory) -> Request {
+  Request { router, trial, ask: :offer(config, 10s) }
+}
+
+// Holds the current trial for this reason.
+fn Controller.hold(edit self, reason: Hold) {
+  _ = if reason == :reverted { @hear(@saved.done, @saved.trial, :reverted) } else { @tick(1m) }
+  expect @saved.hold == reason
+}
+
+// A crash at this point mustn't change what comes next, so the test is run with and without one.
+fn Controller.maybe_crash(edit self) {
+  if each(true, false) { self = Controller.boot(@settings, @saved, 0s) }
+}
+
+test "a rollback begins at the held router only if a trial there was held as unknown" {
+  var controller = rolling()
+  _ = controller.hear(0, 1, :kept)
+  holds = List.filled_by(2, _ => each(Hold.all))
+  for reason in holds {
+    controller.retry(0s)
+    controller.hold(reason)
+    controller.maybe_crash()
+  }
+
+  _ = controller.hear(1, 3, each(Answer.all))
+  controller.roll_back(0s)
+  expect controller.tick(0s) == offer_back(if holds.has(:unknown) { 1 } else { 0 }, 4)
+}
+
+test "an unknown outcome at an earlier router doesn't count against the held one" {
+  var controller = rolling()
+  controller.hold(:unknown)
+  controller.retry(0s)
+  _ = controller.hear(0, 2, :kept)
+  controller.hold(:reverted)
+  controller.roll_back(0s)
+  expect controller.tick(0s) == offer_back(0, 4)
+}
+
+test "a rollback goes down to the first router, and can be held and retried on the way" {
+  var controller = rolling()
+  _ = controller.hear(0, 1, :kept)
+  controller.hold(:unknown)
+  controller.roll_back(0s)
+  expect controller.hear(1, 2, :kept) == offer_back(1, 3)  // That report was about the change.
+  expect controller.hear(1, 3, :kept) == offer_back(0, 4)
+
+  controller.hold(each(Hold.all))
+  controller.maybe_crash()
+  controller.roll_back(0s)  // This is no way past a held rollback.
+  expect controller.hear(0, 4, :kept) is none and controller.saved.phase == :rollback
+
+  controller.retry(0s)
+  controller.maybe_crash()
+  expect controller.tick(0s) == offer_back(0, 5)
+  expect controller.hear(0, 5, :kept) is none
+  controller.maybe_crash()
+  expect controller.saved.phase == :rolled_back and controller.wake_at() is none
+}
+
+test "a rollback with no router to restore finishes at once, and uses no trial number" {
+  var controller = rolling()
+  controller.hold(:reverted)
+  controller.roll_back(0s)
+  expect controller.saved.phase == :rolled_back and controller.wake_at() is none
+
+  controller.start(:dns, 0s)
+  expect controller.tick(0s) == offer(0, 2)
+}
+
+test "a rollback restores the last rollout that finished, and not one that was rolled back" {
+  var controller = rolling()
+  _ = controller.hear(0, 1, :kept)
+  _ = controller.hear(1, 2, :kept)
+  for config in [Config.ntp, Config.vlan] {
+    controller.maybe_crash()
+    controller.start(config, 0s)
+    controller.hold(:unknown)
+    controller.roll_back(0s)
+    trial = controller.saved.trial
+    expect controller.tick(0s) == offer_back(0, trial, :dns)
+    _ = controller.hear(0, trial, :kept)
+  }
+}
+
+test "a rollback does nothing unless the rollout is held" {
+  var controller = rolling()
+  controller.roll_back(1s)
+  expect controller == rolling()
+}
