@@ -27,14 +27,14 @@ pub type Fleet {
   }
 
   // A held rollout stays as it is, and sends nothing, until the operator acts.
-  claim every method except [start, retry] {
+  claim every method except [start, retry, roll_back] {
     if old @controller.saved.hold is not none {
       @controller.saved == old @controller.saved and @requests == old @requests
     }
   }
 
   // Only a report moves a rollout on, and only a request changes what a router has saved.
-  claim every method except [start, deliver_report] {
+  claim every method except [start, roll_back, deliver_report] {
     @controller.saved.done == old @controller.saved.done
   }
   claim every method except [deliver_request] {
@@ -52,9 +52,14 @@ pub type Fleet {
   claim every method except [tick_router, deliver_request, restart_router] {
     @routers == old @routers
   }
-  claim every method except [start, retry, tick_controller, deliver_report, restart_controller] {
-    @controller == old @controller
-  }
+  claim every method except [
+    start,
+    retry,
+    roll_back,
+    tick_controller,
+    deliver_report,
+    restart_controller,
+  ] { @controller == old @controller }
 
   // Every offer is for the limit that the fleet was made with.
   claim every method { @controller.settings == old @controller.settings }
@@ -131,6 +136,12 @@ pub fn Fleet.retry(edit self, now: Duration) {
   claim Controller.retry(now: now) called
 
   @controller.retry(now)
+}
+
+pub fn Fleet.roll_back(edit self, now: Duration) {
+  claim Controller.roll_back(now: now) called
+
+  @controller.roll_back(now)
 }
 
 // Returns the index in `requests` of what the controller sent, if it sent anything.

@@ -126,3 +126,80 @@ test "replaying every old message undoes nothing" {
   for request in 0..fleet.requests.size { fleet.relay(request, 2s) }
   expect fleet.running() == [:ntp, :ntp]
 }
+
+// The rollback has finished, and no crash or old message starts a trial or changes a router.
+fn Fleet.expect_restored(edit self, earlier: Config, now: Duration) {
+  expect @controller.saved.phase == :rolled_back
+  if each(true, false) {
+    @restart_controller(now)
+    for index in 0..@routers.size { @restart_router(index) }
+  }
+
+  for request in 0..@requests.size {
+    @relay(request, now)
+    expect @routers.all(node => node.trial is none and node.running() == earlier)
+  }
+
+  for report in 0..@reports.size { @deliver_report(report, now) }
+  expect @tick_controller(now) is none
+}
+
+test "a rollback restores the routers that kept the change, and leaves the others alone" {
+  var fleet = fleet_rolling(:dns, routers: 4)
+  fleet.settle(0s)
+  fleet.start(:vlan, 0s)
+  fleet.settle(0s)
+  fleet.settle(9s)
+  fleet.tick_router(2, 10s)
+  fleet.settle(10s)
+  expect fleet.running() == [:vlan, :vlan, :dns, :dns]
+
+  sent = fleet.requests.size
+  fleet.roll_back(20s)
+  fleet.settle(20s)
+  expect fleet.requests[sent..].map(request => request.router) == [1, 1, 1, 0, 0, 0]
+  fleet.expect_restored(:dns, 21s)
+}
+
+test "a rollback restores a router that kept the change unheard, though its retry reverted" {
+  var fleet = fleet_rolling(:dns)
+  _ = fleet.deliver_request(fleet.withhold_confirmation(), 0s)
+  fleet.settle(30s)
+  fleet.retry(40s)
+  _ = fleet.deliver_request(fleet.send(40s), 40s)
+  fleet.settle(50s)
+  expect fleet.controller.saved.hold == :reverted and fleet.running() == [:dns]
+
+  fleet.roll_back(1m)
+  fleet.settle(1m)
+  fleet.expect_restored(:factory, 61s)
+}
+
+test "a late offer of the change delays the rollback if it comes first, and is ignored after it" {
+  var fleet = fleet_rolling(:dns)
+  straggler = fleet.send(0s)
+  fleet.settle(30s)
+  fleet.roll_back(40s)
+  if each(true, false) {
+    fleet.relay(straggler, 40s)
+    fleet.settle(49s)
+    expect fleet.running() == [:dns] and fleet.controller.is_rolling()
+  }
+
+  fleet.settle(50s)
+  fleet.expect_restored(:factory, 51s)
+}
+
+test "a rollback undoes a late confirmation that comes after it has begun" {
+  var fleet = fleet_rolling(:dns)
+  straggler = fleet.withhold_confirmation()
+
+  // The router's clock is slow, so its trial is still running when the controller gives up.
+  fleet.settle(30s)
+  fleet.roll_back(40s)
+  fleet.relay(straggler, 9s)
+  expect fleet.running() == [:dns] and fleet.controller.is_rolling()
+
+  fleet.settle(40s)
+  fleet.expect_restored(:factory, 41s)
+}
