@@ -24,6 +24,10 @@ pub type Event =
   | moved_on(from: Size)
   | held(at: Size, Hold)
   | rollout_finished(Config)
+  | rollback_started(Config, earlier: Config)
+  | moved_back(from: Size, earlier: Config)
+  | rollback_held(at: Size, Hold)
+  | rollback_finished(Config)
   | crashed(Node)
   | restarted(Node)
 

@@ -38,6 +38,13 @@ fn describe(event: Event) -> (Text, Text) {
     :moved_on(router) => ("controller", "hears that {router_name(router)} kept the change")
     :held(router, hold) => ("controller", "HOLDS the rollout: {describe_hold(router, hold)}")
     :rollout_finished(config) => ("controller", "has finished rolling out {config.name}")
+    :rollback_started(config, earlier) =>
+      ("operator", "starts rolling back {config.name} to {earlier.name}")
+    :moved_back(router, earlier) =>
+      ("controller", "hears that {router_name(router)} is back on {earlier.name}")
+    :rollback_held(router, hold) =>
+      ("controller", "HOLDS the rollback: {describe_hold(router, hold)}")
+    :rollback_finished(config) => ("controller", "has finished rolling back {config.name}")
     :crashed(node) => (node_name(node), "crashes")
     :restarted(node) => (node_name(node), "restarts")
   }

@@ -6,3 +6,6 @@ fn sent(ask: Ask) -> Event { :sent(:request(Request { router: 1, trial: 5, ask }
 expect describe(:retried(1)) == ("operator", "releases the hold, to try router 2 again")
 expect describe(sent(:probe)) == ("network", `"probe" for trial 5, to router 2: sent`)
 expect describe(sent(:confirm)) == ("network", `"confirm" for trial 5, to router 2: sent`)
+
+expect describe(:rollback_held(1, :reverted))
+  == ("controller", "HOLDS the rollback: router 2 reverted")

@@ -35,6 +35,11 @@ pub fn Sample.scenario(self) -> Scenario {
   }
 }
 
+// The scenario as it is, and with an operator who rolls back.
+pub fn both_ways(scenario: Scenario) -> List<Scenario> {
+  [scenario, Scenario { ..scenario, rolls_back: true }]
+}
+
 // Generated samples lean toward mild faults, so these add plenty of crashes and stragglers.
 pub fn stormy_scenarios() -> List<Scenario> {
   Pace.all.flat_map(pace => List.filled_by(50, seed => {

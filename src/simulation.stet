@@ -9,16 +9,18 @@ import ./network { Network, Percent, happens, up_to }
 import ./router { Router }
 
 pub data Scenario {
-  configs: List<Config>,  // The operator rolls these out, one after another.
-  retries: Size,          // how many times the operator retries at each router before giving up
+  configs: List<Config>,     // The operator rolls these out, one after another.
+  retries: Size,             // how many times the operator retries at each router before giving up
+  rolls_back: Bool = false,  // whether they then roll the change back, or just abandon it
   settings: Settings,
   network: Network,
   crash: Percent,  // each trial's chance of bringing a crash of its router, and of the controller
   seed: Int,
 }
 
-// How a rollout was left.
-pub data Outcome { config: Config, done: Size, hold: Hold? }
+// How a rollout was left, and then its rollback if it had one.
+pub data Outcome { config: Config, done: Size, hold: Hold?, rollback: Rollback? = none }
+pub type Rollback = finished(earlier: Config) | held(at: Size, Hold)
 
 type Action =
   | deliver_request(message: Size)
@@ -109,6 +111,7 @@ pub fn Simulation.next(edit self) -> Entry? {
   // Only the operator ends a hold, and only a restart makes a node forget anything.
   claim never uses Fleet.start except [Simulation.operate]
   claim never uses Fleet.retry except [Simulation.operate]
+  claim never uses Fleet.roll_back except [Simulation.operate]
   claim never uses Fleet.restart_controller except [Simulation.restart]
   claim never uses Fleet.restart_router except [Simulation.restart]
 
@@ -215,20 +218,35 @@ fn Simulation.deliver_report(edit self, message: Size) {
   @watch_controller(before)
 }
 
-// Notes how the rollout has changed, and calls the operator if it has stopped.
+// Notes how the rollout or rollback has changed, and calls the operator if it has stopped.
 fn Simulation.watch_controller(edit self, before: controller.Saved) {
   after = @fleet.controller.saved
   if after == before { return }
 
-  if after.done != before.done {
+  if after.done != before.done or after.phase != before.phase {
     @retries_used = 0
-    @note(:moved_on(before.done))
+    @note(
+      if before.phase == :rollout {
+        :moved_on(before.done)
+      } else {
+        :moved_back(before.done, before.earlier)
+      }
+    )
   }
 
-  if @fleet.controller.is_rolling() { return @plan_crashes() }
-  @note(
-    if after.hold is some(hold) { :held(after.done, hold) } else { :rollout_finished(after.config) }
-  )
+  if @fleet.controller.is_rolling() { @plan_crashes() } else { @call_operator() }
+}
+
+// Notes why the controller has stopped.
+fn Simulation.call_operator(edit self) {
+  stopped = @fleet.controller.saved
+  @note(match (stopped.phase, stopped.hold) {
+    (:rollout, some(hold)) => :held(stopped.done, hold)
+    (:rollout, none) => :rollout_finished(stopped.config)
+    (_, some(hold)) => :rollback_held(stopped.done, hold)
+    (_, none) => :rollback_finished(stopped.config)
+  })
+
   @plan(@scenario.settings.limit, :operator)
 }
 
@@ -296,7 +314,8 @@ fn Simulation.watch_router(edit self, index: Size, before: Router) {
   }
 }
 
-// The operator retries a held rollout if any retries are left, and otherwise goes on to the next.
+// The operator retries after a hold if any retries are left. Otherwise they go on to the next
+// rollout, unless this one has to be rolled back first, or its rollback is stuck.
 fn Simulation.operate(edit self) {
   if @down.has(:controller) { return @plan(@scenario.settings.limit, :operator) }
 
@@ -306,10 +325,27 @@ fn Simulation.operate(edit self) {
     @note(:retried(rollout.done))
     @fleet.retry(@now)
     @plan_crashes()
-  } else {
+  } else if rollout.phase == :rollout {
     @outcomes.push(Outcome { config: rollout.config, done: rollout.done, hold: rollout.hold })
+    if rollout.hold is not none and @scenario.rolls_back {
+      @start_rollback()
+    } else {
+      @start_next_rollout()
+    }
+  } else if rollout.hold is some(hold) {
+    @outcomes[@outcomes.size - 1].rollback = :held(rollout.done, hold)
+  } else {
+    @outcomes[@outcomes.size - 1].rollback = :finished(rollout.earlier)
     @start_next_rollout()
   }
+}
+
+fn Simulation.start_rollback(edit self) {
+  rollout = @fleet.controller.saved
+  @retries_used = 0
+  @note(:rollback_started(rollout.config, rollout.earlier))
+  @fleet.roll_back(@now)
+  if @fleet.controller.is_rolling() { @plan_crashes() } else { @call_operator() }
 }
 
 fn Simulation.start_next_rollout(edit self) {

@@ -1,5 +1,5 @@
 import ./messages { Report, Request }
-import ./samples { Sample, stormy_scenarios }
+import ./samples { Sample, both_ways, stormy_scenarios }
 
 const perfect = Network { loss: 0, repeat: 0, straggle: 0, delay: 1ms }
 const rough = Network { loss: 30, repeat: 30, straggle: 20, delay: 500ms }
@@ -123,6 +123,8 @@ fn actor(event: Event) -> Node? {
       :router(router)
     :rollout_started(_) | :retried(_) | :moved_on(_) | :held(_, _) | :rollout_finished(_) =>
       :controller
+    :rollback_started(_, _) | :moved_back(_, _) | :rollback_held(_, _) | :rollback_finished(_) =>
+      :controller
     :crashed(node) => node
     :dropped(_, _) | :restarted(_) => none
   }
@@ -178,25 +180,40 @@ fn check_trial_times(scenario: Scenario) {
 fn check_patience(scenario: Scenario) {
   var give_up_at = 0s
   for entry in history(scenario) {
-    if entry.event is :sent(:request(_)) | :moved_on(_) | :held(_, :reverted) {
+    if entry.event is :sent(:request(_))
+        | :moved_on(_)
+        | :moved_back(_, _)
+        | :held(_, :reverted)
+        | :rollback_held(_, :reverted) {
       expect entry.at < give_up_at
     }
 
-    if entry.event is :held(_, :unknown) { expect entry.at == give_up_at }
-    if entry.event is :rollout_started(_) | :retried(_) | :moved_on(_) | :restarted(:controller) {
+    if entry.event is :held(_, :unknown) | :rollback_held(_, :unknown) {
+      expect entry.at == give_up_at
+    }
+
+    if entry.event is :rollout_started(_)
+        | :retried(_)
+        | :moved_on(_)
+        | :restarted(:controller)
+        | :rollback_started(_, _)
+        | :moved_back(_, _) {
       give_up_at = entry.at + scenario.settings.limit * 3
     }
   }
 }
 
-// The operator acts one limit after a rollout stops, or later if the controller is down. They retry
-// the held router until its retries are spent, and then start the next configuration.
+// The operator acts one limit after the controller stops, or later if it's down. They retry the
+// held router until its retries are spent. Then they roll back if they're meant to, and start the
+// next configuration unless the rollback was left held.
 fn check_operator(scenario: Scenario) {
   var outcomes = List<Outcome>(), config = Config.factory, retries = 0
   var acts_at = 0s, held_at: Size? = none, is_put_off = false
+  var earlier = Config.factory, owes_rollback = false, has_stopped = false
   for entry in history(scenario) {
-    if entry.event is :rollout_started(_) | :retried(_) {
+    if entry.event is :rollout_started(_) | :retried(_) | :rollback_started(_, _) {
       expect entry.at == acts_at or (entry.at > acts_at and is_put_off)
+      expect not has_stopped and owes_rollback == (entry.event is :rollback_started(_, _))
     }
 
     match entry.event {
@@ -209,12 +226,31 @@ fn check_operator(scenario: Scenario) {
         expect held_at == router and retries < scenario.retries
         retries += 1
       }
-      :moved_on(_) => retries = 0
+      :moved_on(_) | :moved_back(_, _) => retries = 0
       :held(router, hold) => {
         held_at = router
-        if retries == scenario.retries { outcomes.push(Outcome { config, done: router, hold }) }
+        if retries == scenario.retries {
+          outcomes.push(Outcome { config, done: router, hold })
+          owes_rollback = scenario.rolls_back
+        }
+      }
+      :rollback_started(_, _) => {
+        expect entry.event == :rollback_started(config, earlier)
+        owes_rollback = false
+        retries = 0
+      }
+      :rollback_held(router, hold) => {
+        held_at = router
+        has_stopped = retries == scenario.retries
+        outcomes[outcomes.size - 1].rollback = :held(router, hold)
+      }
+      :rollback_finished(undone) => {
+        expect undone == config
+        held_at = none
+        outcomes[outcomes.size - 1].rollback = :finished(earlier)
       }
       :rollout_finished(_) => {
+        earlier = config
         held_at = none
         outcomes.push(Outcome { config, done: scenario.settings.routers, hold: none })
       }
@@ -222,7 +258,10 @@ fn check_operator(scenario: Scenario) {
       else => {}
     }
 
-    if entry.event is :held(_, _) | :rollout_finished(_) {
+    if entry.event is :held(_, _)
+        | :rollout_finished(_)
+        | :rollback_held(_, _)
+        | :rollback_finished(_) {
       acts_at = entry.at + scenario.settings.limit
       is_put_off = false
     }
@@ -230,14 +269,17 @@ fn check_operator(scenario: Scenario) {
 
   var simulation = Simulation(scenario)
   _ = simulation.finish()
-  expect simulation.outcomes == outcomes and outcomes.size == scenario.configs.size
+  expect simulation.outcomes == outcomes and not owes_rollback
+  expect outcomes.size == scenario.configs.size or has_stopped
 }
 
 fn check_timeline(scenario: Scenario) {
-  check_downtime(scenario)
-  check_trial_times(scenario)
-  check_patience(scenario)
-  check_operator(scenario)
+  for variant in both_ways(scenario) {
+    check_downtime(variant)
+    check_trial_times(variant)
+    check_patience(variant)
+    check_operator(variant)
+  }
 }
 
 test "the nodes and the operator keep to their times" (sample: Sample) {
@@ -246,6 +288,37 @@ test "the nodes and the operator keep to their times" (sample: Sample) {
 
 test "the nodes and the operator keep to their times in a storm" {
   for stormy in stormy_scenarios() { check_timeline(stormy) }
+}
+
+fn check_same_until_rollback(scenario: Scenario) {
+  plain = history(scenario)
+  rolled_back = history(Scenario { ..scenario, rolls_back: true })
+  if rolled_back.find_where(entry => entry.event is :rollback_started(_, _)) is some(start) {
+    expect rolled_back[..start] == plain[..start]
+  } else {
+    expect rolled_back == plain
+  }
+}
+
+test "a run is the same until its first rollback" (sample: Sample) {
+  check_same_until_rollback(sample.scenario())
+}
+
+test "a run is the same until its first rollback, in a storm" {
+  for stormy in stormy_scenarios() { check_same_until_rollback(stormy) }
+}
+
+test "with enough retries, a rollback gets through a rough network and crashes" (seed: Int) {
+  var simulation = Simulation(Scenario {
+    ..scenario([:dns, :vlan], rough, seed),
+    retries: 50,
+    crash: 50,
+    rolls_back: true,
+  })
+
+  _ = simulation.finish()
+  expect simulation.outcomes[1].rollback == :finished(:dns)
+  expect simulation.running() == [:dns, :dns, :dns, :dns]
 }
 
 // A simulation that left out a fault would pass everything above, so the rest look for each one.
@@ -315,6 +388,17 @@ test "crashes are planned for each router's trial, and for each retry" {
 
   retried = history(Scenario { ..scenario([:shutdown]), crash: 100, retries: 20 })
   expect times_of(retried, :crashed(each(Node.controller, Node.router(0)))).size > 10
+}
+
+test "crashes are planned for each trial of a rollback, and for no other router" {
+  entries = history(Scenario { ..scenario([:vlan]), crash: 100, retries: 20, rolls_back: true })
+  start =
+    entries.find_where(entry => entry.event is :rollback_started(_, _)) else panic("no rollback")
+  expect not times_of(
+    entries[start..],
+    :crashed(each(Node.controller, Node.router(0), Node.router(1))),
+  ).is_empty()
+  expect times_of(entries, :crashed(:router(3))).is_empty()
 }
 
 test "a trial's crashes come within one limit or three delays, which may be after it has ended" {
