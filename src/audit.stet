@@ -12,6 +12,7 @@ pub table Rule | wording: Str {
   named_trial  | "a confirmation counts only for the running trial that it names"
   moves_on     | "the rollout moves on only when the router says that it kept the change"
   holds        | "the rollout is held if the router reverted or nobody knows"
+  restored     | "a finished rollback has taken the change off every router for good"
 }
 
 pub data Breach { rule: Rule, at: Duration, seed: Int }
@@ -50,10 +51,15 @@ type Audit {
   confirmed: Map<Size, Config> = Map(),       // by router, once it has kept something
   open_trials: Map<Size, OpenTrial> = Map(),  // by router
   started_trials: Set<Int> = Set(),
-  config: Config = :factory,  // what's being rolled out
-  current_router: Size = 0,
+  config: Config = :factory,   // what's being rolled out, or restored
+  earlier: Config = :factory,  // from the last rollout that finished
+  current_router: Int = 0,     // -1 once a rollback has passed the first router
   current_trial: Int? = none,
   is_rolling: Bool = false,
+  is_rollback: Bool = false,
+  was_unknown: Bool = false,  // whether the rollout has been held as unknown at the current router
+  last_sent_trial: Int = 0,
+  last_undone_trial: Int = 0,  // the last one sent before the latest rollback finished
 }
 
 fn Audit.check(self, rule: Rule, is_kept: Bool) {
@@ -74,7 +80,13 @@ fn Audit.just_heard(self, answer: messages.Answer) -> Bool {
 fn Audit.observe(edit self, entry: Entry) {
   @now = entry.at
   if @just_heard(:reverted) {
-    @check(:holds, entry.event == :held(@current_router, :reverted))
+    hold: Event = if @is_rollback {
+      :rollback_held(@current_router, :reverted)
+    } else {
+      :held(@current_router, :reverted)
+    }
+
+    @check(:holds, entry.event == hold)
   }
 
   @observe_routers(entry.event)
@@ -87,6 +99,7 @@ fn Audit.observe_routers(edit self, event: Event) {
     :trial_started(router, id, config) => {
       @check(:trial_undone, not @open_trials.has(router))
       @check(:named_trial, not @started_trials.has(id))
+      @check(:restored, id > @last_undone_trial)
       @started_trials.add(id)
       @open_trials[router] = OpenTrial { id, config, ends_by: @now + @settings.limit }
     }
@@ -128,6 +141,8 @@ fn Audit.observe_controller(edit self, event: Event) {
     :rollout_started(config) => {
       @check(:holds, not @is_rolling)
       @config = config
+      @is_rollback = false
+      @was_unknown = false
       @turn_to(0)
     }
     :retried(_) => @turn_to(@current_router)
@@ -135,22 +150,52 @@ fn Audit.observe_controller(edit self, event: Event) {
       @check(:holds, @is_rolling)
       @check(:moves_on, request.router == @current_router)
       @current_trial = request.trial
+      @last_sent_trial = request.trial
     }
     :moved_on(router) => {
-      @check(:moves_on, router == @current_router and @just_heard(:kept))
-      @check(:moves_on, @confirmed_on(router) == @config)
+      @check(:moves_on, not @is_rollback and @may_leave(router))
+      @was_unknown = false
       @turn_to(router + 1)
     }
-    :held(_, _) => @is_rolling = false
+    :held(_, hold) => {
+      if hold == :unknown { @was_unknown = true }
+      @is_rolling = false
+    }
     :rollout_finished(_) => {
       @check(:moves_on, @current_router == @settings.routers)
+      @earlier = @config
+      @is_rolling = false
+    }
+    :rollback_started(_, _) => {
+      @check(:holds, not @is_rolling)
+      @config = @earlier
+      @is_rollback = true
+      @turn_to(if @was_unknown { @current_router } else { @current_router - 1 })
+    }
+    :moved_back(router, _) => {
+      @check(:moves_on, @is_rollback and @may_leave(router))
+      @turn_to(router - 1)
+    }
+    :rollback_held(_, _) => @is_rolling = false
+    :rollback_finished(_) => {
+      @check(:moves_on, @current_router == -1)
+      @check(:restored, @open_trials.is_empty())
+
+      // A router that has never kept anything is on factory, and then no rollout has finished.
+      @check(:restored, @confirmed.all((_, config) => config == @earlier))
+      @last_undone_trial = @last_sent_trial
       @is_rolling = false
     }
     else => {}
   }
 }
 
-fn Audit.turn_to(edit self, router: Size) {
+// Whether this is the current router, and it has just said that it kept what it should have.
+fn Audit.may_leave(self, router: Size) -> Bool {
+  router == @current_router and @just_heard(:kept) and @confirmed_on(router) == @config
+}
+
+fn Audit.turn_to(edit self, router: Int) {
   @current_router = router
   @current_trial = none
   @is_rolling = true

@@ -1,10 +1,29 @@
 import ./messages { Answer, Ask, Report, TrialId }
-import ./samples { Sample }
+import ./samples { Sample, stormy_scenarios }
 
 test "no scenario breaks a rule" (sample: Sample) {
   run = play(sample.scenario(), _ => {})
   expect run.outcomes.size == 3
   expect run.fleet.routers.all(node => node.trial is none)
+}
+
+// Unless its last rollback was left held, a run ends with every router on the last finished
+// rollout.
+fn check_with_rollback(scenario: Scenario) {
+  run = play(Scenario { ..scenario, rolls_back: true }, _ => {})
+  expect run.fleet.routers.all(node => node.trial is none)
+  if run.outcomes.last()?.rollback is some(:held(_, _)) { return }
+
+  config = run.outcomes.last_where(outcome => outcome.hold is none)?.config else :factory
+  expect run.outcomes.size == 3 and run.fleet.routers.all(node => node.running() == config)
+}
+
+test "no rollback breaks a rule, or leaves the fleet half changed" (sample: Sample) {
+  check_with_rollback(sample.scenario())
+}
+
+test "no rollback breaks a rule, or leaves the fleet half changed, in a storm" {
+  for stormy in stormy_scenarios() { check_with_rollback(stormy) }
 }
 
 // No command line gives this scenario. With no routers, the controller never says that it's done.
@@ -162,4 +181,102 @@ test "a missing or leaky hold is noticed" {
     == :holds
   expect after_start(:dns, [(10s, revert), (30s, give_up), (31s, :sent(request(2, :probe)))])
     == :holds
+}
+
+const roll_back: Event = :rollback_started(:dns, :factory)
+const offer_back: Event = :sent(request(3, :offer(:factory, 10s)))
+const hear_back: Event = :arrived(report(3, :kept))
+const move_back: Event = :moved_back(0, :factory)
+const finish_back: Event = :rollback_finished(:dns)
+
+// The router keeps dns unheard. The rollback's trial 3 begins at 40s, and then `rest` happens.
+fn in_rollback(rest: [(Duration, Event)], config: Config = :factory) -> Rule? {
+  var history: List<(Duration, Event)> = [
+    (1s, confirm),
+    (1s, keep),
+    (30s, give_up),
+    (40s, roll_back),
+    (40s, offer_back),
+    (40s, :trial_started(0, 3, config)),
+  ]
+
+  history.extend(rest)
+  after_start(:dns, history)
+}
+
+// The router keeps trial 3 at 41s, and then `rest` happens at 42s.
+fn after_restoring(rest: [Event], config: Config = :factory) -> Rule? {
+  var history: List<(Duration, Event)> = [
+    (41s, :arrived(request(3, :confirm))),
+    (41s, :trial_kept(0, 3, config)),
+  ]
+  for event in rest { history.push((42s, event)) }
+  in_rollback(history, config)
+}
+
+// The rollout is held because trial 2 reverted, and then `rest` happens at 20s.
+fn after_revert(rest: [Event]) -> Rule? {
+  var history: List<(Duration, Event)> = [
+    (10s, revert),
+    (11s, :arrived(report(2, :reverted))),
+    (11s, :held(0, :reverted)),
+  ]
+  for event in rest { history.push((20s, event)) }
+  after_start(:dns, history)
+}
+
+test "fair rollbacks pass" {
+  expect after_restoring([hear_back, move_back, finish_back]) is none
+  expect after_restoring([:rollback_held(0, :unknown)]) is none
+  expect after_revert([roll_back, finish_back]) is none
+}
+
+test "a rollback that moves on too soon, upward or from the wrong configuration is noticed" {
+  expect after_restoring([move_back]) == :moves_on
+  expect after_restoring([hear_back, finish_back]) == :moves_on
+  expect after_restoring([hear_back, :moved_on(0)]) == :moves_on
+  expect after_restoring([hear_back, move_back], config: :ntp) == :moves_on
+  expect after_restoring([:rollback_held(0, :unknown), hear_back, move_back]) == :moves_on
+  expect after_start(:dns, [(1s, confirm), (1s, keep), (2s, hear_kept), (2s, move_back)])
+    == :moves_on
+}
+
+test "a rollback that begins at the wrong router is noticed" {
+  expect after_revert([roll_back, offer_back]) == :moves_on
+  expect after_revert([
+    :retried(0),
+    give_up,
+    :retried(0),
+    :held(0, :reverted),
+    roll_back,
+    finish_back,
+  ]) == :moves_on
+}
+
+test "a rollback that's started without a hold, or isn't held or ended, is noticed" {
+  expect after_start(:dns, [(10s, revert), (11s, roll_back), (11s, finish_back)]) == :holds
+  expect after_restoring([hear_back, move_back]) == :holds
+  expect after_restoring([:rollback_held(0, :unknown), offer_back]) == :holds
+
+  undo = Event.trial_reverted(0, 3, :dns)
+  hear_reverted = Event.arrived(report(3, :reverted))
+  expect in_rollback([(50s, undo), (51s, hear_reverted), (51s, :rollback_held(0, :reverted))])
+    is none
+  expect in_rollback([(50s, undo), (51s, hear_reverted), (70s, :rollback_held(0, :unknown))])
+    == :holds
+}
+
+test "a change that's still there after its rollback, or comes back, is noticed" {
+  late_trial = Event.trial_started(0, 1, :dns)
+  expect after_revert([late_trial, roll_back, finish_back]) == :restored
+  expect after_revert([
+    late_trial,
+    :arrived(request(1, :confirm)),
+    :trial_kept(0, 1, :dns),
+    roll_back,
+    finish_back,
+  ]) == :restored
+  expect after_revert([roll_back, finish_back, late_trial]) == :restored
+  expect after_restoring([hear_back, move_back, finish_back, :rollout_started(:ntp), late_trial])
+    == :restored
 }
