@@ -12,19 +12,21 @@ import ./tally { Tally }
 const exit_held: u8 = 1
 const exit_output_lost: u8 = 3
 const exit_rule_broken: u8 = 4
+const exit_rollback_held: u8 = 5
 
 // Simulates a controller that rolls out trial configurations to routers, over a bad network.
 data Rollout {
   command: Command,
-  routers: Routers = 4,   // how many routers there are
-  limit: Limit = 10s,     // how long a trial lasts unless it's confirmed
-  retries: Size = 0,      // how often the operator retries a held router
-  loss: Percent = 10,     // the chance that a message is lost
-  repeat: Percent = 10,   // the chance that it arrives twice
-  straggle: Percent = 5,  // the chance that it's up to six limits late
-  delay: Delay = 200ms,   // the longest that it takes otherwise
-  crash: Percent = 10,    // the chance of a crash during or after each trial
-  seed: Int = 1,          // the same seed gives the same run
+  routers: Routers = 4,    // how many routers there are
+  limit: Limit = 10s,      // how long a trial lasts unless it's confirmed
+  retries: Size = 0,       // how often the operator retries a held router
+  rollback: Bool = false,  // roll back a rollout that the operator gives up on
+  loss: Percent = 10,      // the chance that a message is lost
+  repeat: Percent = 10,    // the chance that it arrives twice
+  straggle: Percent = 5,   // the chance that it's up to six limits late
+  delay: Delay = 200ms,    // the longest that it takes otherwise
+  crash: Percent = 10,     // the chance of a crash during or after each trial
+  seed: Int = 1,           // the same seed gives the same run
 }
 
 type Command =
@@ -59,6 +61,7 @@ fn Rollout.scenario(self, configs: [Config]) -> Scenario {
   Scenario {
     configs: copy configs,
     retries: @retries,
+    rolls_back: @rollback,
     settings: Settings { routers: @routers, limit: @limit },
     network: Network { loss: @loss, repeat: @repeat, straggle: @straggle, delay: @delay },
     crash: @crash,
@@ -67,14 +70,22 @@ fn Rollout.scenario(self, configs: [Config]) -> Scenario {
 }
 
 fn run(scenario: Scenario, options: Run) -> u8 {
-  // The exit code is 1 if any of the rollouts was left held, and 0 if none was.
+  // The exit code is 5 if a rollback was left held. Otherwise it's 0 if all of the rollouts
+  // finished, and 1 if any was left held or rolled back.
   claim if succeeds {
     any audit.play(_, _) returned ended {
-      result == if ended.outcomes.all(outcome => outcome.hold is none) { 0 } else { 1 }
+      result
+        == if ended.outcomes.any(outcome => outcome.rollback is some(:held(_, _))) {
+          5
+        } else if ended.outcomes.all(outcome => outcome.hold is none) {
+          0
+        } else {
+          1
+        }
     }
   }
 
-  var is_held = false
+  var is_held = false, is_rollback_held = false
   io.with_stdout(add => {
     ended = audit.play(scenario, entry => {
       is_shown = if entry.event.is_traffic() { options.messages } else { not options.quiet }
@@ -84,9 +95,10 @@ fn run(scenario: Scenario, options: Run) -> u8 {
     if not options.quiet { add("\n") }
     add(narration.summary(ended))
     is_held = ended.outcomes.any(outcome => outcome.hold is not none)
+    is_rollback_held = ended.outcomes.any(outcome => outcome.rollback is some(:held(_, _)))
   })
 
-  if is_held { exit_held } else { 0 }
+  if is_rollback_held { exit_rollback_held } else if is_held { exit_held } else { 0 }
 }
 
 fn sweep(take scenario: Scenario, options: Sweep) -> u8 {

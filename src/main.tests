@@ -103,6 +103,138 @@ test "a hold that a retry got past doesn't count against the run" with scenarios
   })
 }
 
+test "a rollback goes down from the router before the one that reverted" with scenarios {
+  stdout = """
+       0.000s  operator    starts rolling out vlan
+       0.001s  router 1    starts trial 1 of vlan
+       0.005s  router 1    keeps vlan, as trial 1 is confirmed
+       0.006s  controller  hears that router 1 kept the change
+       0.007s  router 2    starts trial 2 of vlan
+       0.011s  router 2    keeps vlan, as trial 2 is confirmed
+       0.012s  controller  hears that router 2 kept the change
+       0.013s  router 3    starts trial 3 of vlan
+      10.013s  router 3    reverts to factory, as trial 3 wasn't confirmed
+      10.014s  controller  HOLDS the rollout: router 3 reverted
+      20.014s  operator    starts rolling back vlan to factory
+      20.015s  router 2    starts trial 4 of factory
+      20.019s  router 2    keeps factory, as trial 4 is confirmed
+      20.020s  controller  hears that router 2 is back on factory
+      20.021s  router 1    starts trial 5 of factory
+      20.025s  router 1    keeps factory, as trial 5 is confirmed
+      20.026s  controller  hears that router 1 is back on factory
+      20.026s  controller  has finished rolling back vlan
+
+    vlan: rolled back to factory, because router 3 reverted
+    routers 1 to 4 run factory
+
+    """
+  with_tool(() => {
+    expect run_command("run vlan --rollback {perfect_network}")
+      == CommandResult { exit_code: 1, stdout }
+  })
+}
+
+test "a rollback with no router to restore finishes at once, and the next rollout follows"
+    with scenarios {
+  stdout = """
+       0.000s  operator    starts rolling out gateway
+       0.001s  router 1    starts trial 1 of gateway
+      10.001s  router 1    reverts to factory, as trial 1 wasn't confirmed
+      10.002s  controller  HOLDS the rollout: router 1 reverted
+      20.002s  operator    starts rolling back gateway to factory
+      20.002s  controller  has finished rolling back gateway
+      30.002s  operator    starts rolling out dns
+      30.003s  router 1    starts trial 2 of dns
+      30.007s  router 1    keeps dns, as trial 2 is confirmed
+      30.008s  controller  hears that router 1 kept the change
+      30.008s  controller  has finished rolling out dns
+
+    gateway: rolled back to factory, because router 1 reverted
+    dns: finished on 1 router
+    router 1 runs dns
+
+    """
+  with_tool(() => {
+    expect run_command("run gateway dns --routers 1 --rollback {perfect_network}")
+      == CommandResult { exit_code: 1, stdout }
+  })
+}
+
+test "a rollback that's left held stops the operator, and exits with 5" with scenarios {
+  stdout = """
+       0.000s  operator    starts rolling out dns
+      30.000s  controller  HOLDS the rollout: the outcome at router 1 is unknown
+      40.000s  operator    releases the hold, to try router 1 again
+      70.000s  controller  HOLDS the rollout: the outcome at router 1 is unknown
+      80.000s  operator    starts rolling back dns to factory
+     110.000s  controller  HOLDS the rollback: the outcome at router 1 is unknown
+     120.000s  operator    releases the hold, to try router 1 again
+     150.000s  controller  HOLDS the rollback: the outcome at router 1 is unknown
+
+    dns: held, because the outcome at router 1 is unknown; rollback held, because the outcome at router 1 is unknown
+    ntp: not started
+    routers 1 to 2 run factory
+
+    """
+  with_tool(() => {
+    expect run_command("run dns ntp --routers 2 --loss 100 --crash 0 --retries 1 --rollback")
+      == CommandResult { exit_code: 5, stdout }
+  })
+}
+
+test "each rollback restores the last rollout that finished" with scenarios {
+  stdout = """
+    dns: finished on 7 routers
+    vlan: rolled back to dns, because router 3 reverted
+    shutdown: rolled back to dns, because router 1 reverted
+    ntp: finished on 7 routers
+    vlan: rolled back to ntp, because router 3 reverted
+    routers 1 to 7 run ntp
+
+    """
+  with_tool(() => {
+    expect run_command("run dns vlan shutdown ntp vlan --routers 7 -q --rollback {perfect_network}")
+      == CommandResult { exit_code: 1, stdout }
+  })
+}
+
+test "a rollout that's rolled back is given the reason for its last hold" with scenarios {
+  stdout = """
+    ntp: finished on 5 routers
+    vlan: rolled back to ntp, because the outcome at router 3 is unknown
+    routers 1 to 5 run ntp
+
+    """
+  with_tool(() => {
+    expect run_command("run ntp vlan --routers 5 --retries 20 --seed 9 -q --rollback")
+      == CommandResult { exit_code: 1, stdout }
+  })
+}
+
+test "with nothing to roll back, --rollback exits with 0" with scenarios {
+  stdout = """
+    dns: finished on 2 routers
+    vlan: finished on 2 routers
+    routers 1 to 2 run vlan
+
+    """
+  with_tool(() => {
+    expect run_command("run dns vlan --routers 2 -q --rollback {perfect_network}")
+      == CommandResult { stdout }
+  })
+}
+
+test "a router that says it reverted is rolled back if an earlier outcome there was unknown"
+    with scenarios {
+  arguments = "run dns --routers 1 --retries 1 --loss 70 --crash 0 --seed 5"
+  with_tool(() => {
+    expect run_command("{arguments} -q").stdout
+      == "dns: held, because router 1 reverted\nrouter 1 runs dns\n"
+    expect run_command("{arguments} --rollback").stdout
+      .contains("router 1    starts trial 3 of factory\n")
+  })
+}
+
 // No command line breaks a rule, so this uses a fleet with no routers, which never finishes.
 test "run and sweep both fail if a rule is broken" {
   broken = Rollout { command: :configs, crash: 0, seed: 7 }.scenario([:dns])

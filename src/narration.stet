@@ -75,7 +75,13 @@ fn describe_hold(router: Size, hold: Hold) -> Text {
 
 fn describe_outcome(outcome: Outcome) -> Text {
   hold = outcome.hold else return "finished on {outcome.done.with_noun("router", "routers")}"
-  "held, because {describe_hold(outcome.done, hold)}"
+  reason = describe_hold(outcome.done, hold)
+  match outcome.rollback {
+    none => "held, because {reason}"
+    some(:finished(earlier)) => "rolled back to {earlier.name}, because {reason}"
+    some(:held(router, rollback_hold)) =>
+      "held, because {reason}; rollback held, because {describe_hold(router, rollback_hold)}"
+  }
 }
 
 // How each rollout was left, and then what the routers are really running.
@@ -83,6 +89,10 @@ pub fn summary(run: Simulation) -> Text {
   var text = ""
   for outcome in run.outcomes {
     text.add("{outcome.config.name}: {describe_outcome(outcome)}\n")
+  }
+
+  for config in run.scenario.configs[run.outcomes.size..] {
+    text.add("{config.name}: not started\n")
   }
 
   var first = 1

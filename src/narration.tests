@@ -9,3 +9,10 @@ expect describe(sent(:confirm)) == ("network", `"confirm" for trial 5, to router
 
 expect describe(:rollback_held(1, :reverted))
   == ("controller", "HOLDS the rollback: router 2 reverted")
+
+expect describe_outcome(Outcome {
+  config: :vlan,
+  done: 2,
+  hold: :unknown,
+  rollback: :held(1, :reverted),
+}) == "held, because the outcome at router 3 is unknown; rollback held, because router 2 reverted"

@@ -36,7 +36,7 @@ data Planned { at: Duration, order: Int, action: Action }
 fn is_sooner(a: Planned, b: Planned) -> Bool { (a.at, a.order) < (b.at, b.order) }
 
 pub type Simulation {
-  scenario: Scenario,
+  pub readonly scenario: Scenario,
   rng: Rng,
   pub readonly fleet: Fleet,
   pub readonly outcomes: List<Outcome> = [],
