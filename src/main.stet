@@ -111,7 +111,7 @@ fn sweep(take scenario: Scenario, options: Sweep) -> u8 {
     tally.add_run(scenario)
   }
 
-  io.write_stdout(tally.report())
+  io.write_stdout(tally.report(shows_rollbacks: scenario.rolls_back))
   0
 }
 

@@ -280,6 +280,62 @@ test "sweep counts what happened in all of its runs" with scenarios {
   })
 }
 
+test "sweep counts finished rollbacks apart from finished rollouts" with scenarios {
+  stdout = """
+    No rule was broken in 10 runs.
+
+     10  rollouts finished
+     10  holds after a revert
+      0  holds on an unknown outcome
+     10  rollbacks finished
+      0  rollbacks left held
+     80  trials kept
+     10  trials reverted
+      0  confirmations that came after the revert
+      0  router crashes
+      0  controller crashes
+    600  messages sent
+
+    """
+  with_tool(() => {
+    expect run_command("sweep dns vlan --runs 10 --rollback {perfect_network}")
+      == CommandResult { stdout }
+  })
+}
+
+test "sweep counts a rollback's holds with the others" with scenarios {
+  stdout = """
+    No rule was broken in 10 runs.
+
+      0  rollouts finished
+      0  holds after a revert
+     20  holds on an unknown outcome
+      0  rollbacks finished
+     10  rollbacks left held
+      0  trials kept
+      0  trials reverted
+      0  confirmations that came after the revert
+      0  router crashes
+      0  controller crashes
+    600  messages sent
+
+    """
+  with_tool(() => {
+    expect run_command("sweep dns ntp --runs 10 --loss 100 --crash 0 --rollback")
+      == CommandResult { stdout }
+  })
+}
+
+test "sweep counts a rollback as left held once, however often it was retried" with scenarios {
+  with_tool(() => {
+    lines = run_command("sweep dns --runs 10 --loss 100 --retries 2 --rollback").stdout
+      .lines()
+      .map(line => copy line.trim())
+    expect lines[4..7]
+      == ["60  holds on an unknown outcome", "0  rollbacks finished", "10  rollbacks left held"]
+  })
+}
+
 test "sweep tries each seed from --seed up, once" with scenarios {
   var tally = Tally()
   for seed in 5..=7 {

@@ -8,6 +8,8 @@ pub table Count     | label: Str {
   finished          | "rollouts finished"
   held_reverted     | "holds after a revert"
   held_unknown      | "holds on an unknown outcome"
+  rollback_finished | "rollbacks finished"
+  rollback_held     | "rollbacks left held"
   kept              | "trials kept"
   reverted          | "trials reverted"
   late_confirmation | "confirmations that came after the revert"
@@ -23,8 +25,9 @@ pub fn Tally.new() -> Tally { Tally {} }
 fn counted_as(event: Event, reverted_trials: Set<Int>) -> Count? {
   match event {
     :rollout_finished(_) => :finished
-    :held(_, :reverted) => :held_reverted
-    :held(_, :unknown) => :held_unknown
+    :held(_, :reverted) | :rollback_held(_, :reverted) => :held_reverted
+    :held(_, :unknown) | :rollback_held(_, :unknown) => :held_unknown
+    :rollback_finished(_) => :rollback_finished
     :trial_kept(_, _, _) => :kept
     :trial_reverted(_, _, _) => :reverted
     :arrived(:request(request)) if request.ask == :confirm and reverted_trials.has(request.trial) =>
@@ -39,17 +42,20 @@ fn counted_as(event: Event, reverted_trials: Set<Int>) -> Count? {
 // Runs the scenario, and counts its events. Fails if a rule is broken.
 pub fn Tally.add_run(edit self, scenario: Scenario) {
   var reverted_trials = Set<Int>()
-  _ = audit.play(scenario, entry => {
+  ended = audit.play(scenario, entry => {
     if entry.event is :trial_reverted(_, trial, _) { reverted_trials.add(trial) }
     if counted_as(entry.event, reverted_trials) is some(count) { @counts.increment(count) }
   })
 
+  // No event says that a hold was the last, since the operator then does nothing.
+  if ended.outcomes.last()?.rollback is some(:held(_, _)) { @counts.increment(:rollback_held) }
   @runs += 1
 }
 
-pub fn Tally.report(self) -> Text {
+pub fn Tally.report(self, shows_rollbacks: Bool = false) -> Text {
   var rows = List<List<Text>>()
   for count in Count.all {
+    if count is :rollback_finished | :rollback_held and not shows_rollbacks { continue }
     rows.push([(@counts.get(count) else 0).with_commas(), count.label])
   }
 

@@ -4,10 +4,12 @@ import ./messages
 
 test "rough runs reach every case that's counted, and break no rule" {
   var tally = Tally()
+  rolls_back = each(false, true)
   for seed in 0..200 {
     tally.add_run(Scenario {
       configs: [:dns, :gateway, :ntp, :firewall, :vlan, :shutdown],
       retries: 1,
+      rolls_back,
       settings: Settings { routers: 3, limit: 10s },
       network: Network { loss: 30, repeat: 30, straggle: 30, delay: 500ms },
       crash: 30,
@@ -16,7 +18,11 @@ test "rough runs reach every case that's counted, and break no rule" {
   }
 
   for count in Count.all {
-    expect tally.counts.get(count) is some(times) and times >= 20
+    if count is :rollback_finished | :rollback_held and not rolls_back {
+      expect not tally.counts.has(count)
+    } else {
+      expect tally.counts.get(count) is some(times) and times >= 20
+    }
   }
 }
 
@@ -32,3 +38,4 @@ test "a confirmation is only late if its own trial has reverted" {
 
 expect counted_as(:crashed(:router(0)), Set()) == :router_crash
 expect counted_as(:crashed(:controller), Set()) == :controller_crash
+expect counted_as(:rollback_held(0, :reverted), Set()) == :held_reverted

@@ -23,6 +23,10 @@ exits 0 sweep dns vlan gateway ntp firewall shutdown --runs 10000 --retries 2 \
   --loss 30 --repeat 40 --straggle 30 --crash 50
 printed "No rule was broken in 10,000 runs."
 
+exits 0 sweep dns vlan gateway ntp firewall shutdown --runs 10000 --retries 2 --rollback \
+  --loss 30 --repeat 40 --straggle 30 --crash 50
+printed "No rule was broken in 10,000 runs."
+
 # The longest timers, with every fault that still lets messages through.
 exits 1 run shutdown --quiet --limit 1h --delay 1h --repeat 100 --straggle 100 --crash 100 \
   --retries 1000
