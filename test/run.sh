@@ -19,6 +19,10 @@ exits 0 run dns --quiet --routers 1000000 --retries 100
 printed "dns: finished on 1,000,000 routers"
 printed "routers 1 to 1000000 run dns"
 
+exits 1 run dns --quiet --routers 1000000 --retries 4 --rollback --seed 6
+printed "dns: rolled back to factory, because router 574455 reverted"
+printed "routers 1 to 1000000 run factory"
+
 exits 0 sweep dns vlan gateway ntp firewall shutdown --runs 10000 --retries 2 \
   --loss 30 --repeat 40 --straggle 30 --crash 50
 printed "No rule was broken in 10,000 runs."
