@@ -173,13 +173,13 @@ fn Controller.move_on(edit self, now: Duration) {
   @saved.was_unknown = false
   if @saved.phase == :rollout {
     @saved.done += 1
+    if @is_rolling() { @begin_trial(now) }
   } else if @saved.done > 0 {
     @saved.done -= 1
+    @begin_trial(now)
   } else {
     @saved.phase = :rolled_back
   }
-
-  if @is_rolling() { @begin_trial(now) }
 }
 
 // Returns the request that's due, if there is one.

@@ -74,13 +74,17 @@ pub type Fleet {
   claim if @controller.is_rolling() and @controller.stage == :confirming {
     was_probed(@routers, @controller.saved.done, @controller.saved.trial)
   }
+  claim if @controller.saved.hold is not none or @controller.saved.phase != :rollout {
+    @controller.saved.done < @routers.size
+  }
 
 // A router knows of no trial that the controller hasn't begun, and the latest trial is of the
-// rollout's configuration.
+// configuration that the controller wants, unless a rollback has finished since.
 spec fn agrees_with(node: Router, rollout: controller.Saved) -> Bool {
   if node.saved.newest_trial != rollout.trial { return node.saved.newest_trial < rollout.trial }
-  if node.trial is some(trial) { return trial.config == rollout.config }
-  not node.saved.was_kept or node.saved.confirmed == rollout.config
+  if rollout.phase == :rolled_back { return true }
+  if node.trial is some(trial) { return trial.config == rollout.target() }
+  not node.saved.was_kept or node.saved.confirmed == rollout.target()
 }
 
 // The trial is over for good, or else it's running on a link that works both ways.
@@ -96,7 +100,9 @@ spec fn is_safe(request: Request, routers: [Router], rollout: controller.Saved) 
   node = routers.get(request.router) else return false
   match request.ask {
     :offer(config, _) => request.trial <= rollout.trial
-      and (request.trial < rollout.trial or config == rollout.config)
+      and (request.trial < rollout.trial
+        or rollout.phase == :rolled_back
+        or config == rollout.target())
       and (request.router >= rollout.done or request.trial <= node.saved.newest_trial)
     :probe => true
     :confirm => was_probed(routers, request.router, request.trial)
