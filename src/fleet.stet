@@ -13,6 +13,9 @@ pub type Fleet {
   pub readonly routers: List<Router>,
   pub readonly requests: List<Request>,
   pub readonly reports: List<Report>,
+
+  // Whether each rollout so far was finished or rolled back before the next one started.
+  pub readonly is_tidy: ProofOnly<Bool> = proof_only(true),
 }
   claim @routers.size == @controller.settings.routers and @controller.saved.done <= @routers.size
 
@@ -24,6 +27,34 @@ pub type Fleet {
     if index < @controller.saved.done {
       node.saved.confirmed == @controller.saved.config and node.trial is none
     }
+  }
+
+  // Once a rollback has finished, every router has the earlier configuration, and none has a trial.
+  // Until then, the same goes for each router that it has passed, or that the rollout never
+  // reached.
+  claim every index, node in @routers {
+    if @is_tidy and (@controller.saved.phase == :rolled_back or index > @controller.saved.done) {
+      node.saved.confirmed == @controller.saved.earlier and node.trial is none
+    }
+  }
+
+  // Nor does the change come back during a later rollout, even as a trial. A router only ever has
+  // the latest rollout's configuration, or that of the last one to finish before it.
+  claim every node in @routers {
+    if @is_tidy {
+      is_in_use(node.saved.confirmed, @controller.saved)
+        and is_in_use(node.running(), @controller.saved)
+    }
+  }
+
+  // Only the operator ends a finished rollback, or changes which configurations those are.
+  claim every method except [start] {
+    @controller.saved.config == old @controller.saved.config
+      and @controller.saved.earlier == old @controller.saved.earlier
+      and @is_tidy == old @is_tidy
+      and if old @controller.saved.phase == :rolled_back {
+        @controller.saved == old @controller.saved
+      }
   }
 
   // A held rollout stays as it is, and sends nothing, until the operator acts.
@@ -67,7 +98,8 @@ pub type Fleet {
     if request.ask is :offer(_, limit) { limit == @controller.settings.limit }
   }
 
-  // The rest are the reasons why the rules about lockouts and done routers go on being true.
+  // The rest are the reasons why the rules about lockouts, done routers and rollbacks go on being
+  // true.
   claim every node in @routers { agrees_with(node, @controller.saved) }
   claim every request in @requests { is_safe(request, @routers, @controller.saved) }
   claim every report in @reports { is_true(report, @routers) }
@@ -77,6 +109,49 @@ pub type Fleet {
   claim if @controller.saved.hold is not none or @controller.saved.phase != :rollout {
     @controller.saved.done < @routers.size
   }
+  claim if @controller.saved.phase == :rolled_back { @controller.saved.hold is none }
+  claim if @controller.saved.hold == :unknown { @controller.saved.was_unknown }
+  claim every request in @requests {
+    if @is_tidy { is_expected(request, @routers, @controller.saved) }
+  }
+  claim every index, node in @routers {
+    if @is_tidy and index == @controller.saved.done and is_sure(@controller.saved) {
+      is_accounted_for(node, @controller.saved)
+    }
+  }
+
+spec fn is_in_use(config: Config, rollout: controller.Saved) -> Bool {
+  config == rollout.config or config == rollout.earlier
+}
+
+// The controller has heard how each of this rollout's earlier trials at the current router ended.
+spec fn is_sure(rollout: controller.Saved) -> Bool {
+  rollout.phase == :rollout and not rollout.was_unknown
+}
+
+// Only the latest trial can have changed the router, and if that's held, it has reverted for good.
+spec fn is_accounted_for(node: Router, rollout: controller.Saved) -> Bool {
+  is_unchanged = node.saved.confirmed == rollout.earlier
+  if node.saved.newest_trial != rollout.trial {
+    is_unchanged and node.trial is none and rollout.hold is none
+  } else if rollout.hold is none {
+    is_unchanged or node.saved.was_kept
+  } else {
+    is_unchanged and node.trial is none
+  }
+}
+
+// An offer that could still start a trial is for the current router, and the controller either
+// waits for that trial or knows that it lost track of one.
+spec fn is_expected(request: Request, routers: [Router], rollout: controller.Saved) -> Bool {
+  node = routers.get(request.router) else return false
+  :offer(config, _) = request.ask else return true
+  if request.trial <= node.saved.newest_trial { return true }
+  request.router == rollout.done
+    and rollout.phase != :rolled_back
+    and is_in_use(config, rollout)
+    and (request.trial == rollout.trial or not is_sure(rollout))
+}
 
 // A router knows of no trial that the controller hasn't begun, and the latest trial is of the
 // configuration that the controller wants, unless a rollback has finished since.
@@ -123,6 +198,7 @@ spec fn is_true(report: Report, routers: [Router]) -> Bool {
 
 pub fn Fleet.new(settings: Settings) -> Fleet {
   claim result.controller.settings == settings
+  claim result.is_tidy and result.controller.is_finished()
 
   Fleet {
     controller: Controller.new(settings),
@@ -134,7 +210,9 @@ pub fn Fleet.new(settings: Settings) -> Fleet {
 
 pub fn Fleet.start(edit self, config: Config, now: Duration) {
   claim Controller.start(config: config, now: now) called
+  claim @is_tidy == (old @is_tidy and (old @controller).is_finished())
 
+  @is_tidy = proof_only(@is_tidy and @controller.is_finished())
   @controller.start(config, now)
 }
 
