@@ -110,6 +110,7 @@ pub type Fleet {
     @controller.saved.done < @routers.size
   }
   claim if @controller.saved.phase == :rolled_back { @controller.saved.hold is none }
+  claim @controller.saved.trial > 0 or @controller.is_finished()
   claim if @controller.saved.hold == :unknown { @controller.saved.was_unknown }
   claim every request in @requests {
     if @is_tidy { is_expected(request, @routers, @controller.saved) }

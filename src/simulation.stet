@@ -49,6 +49,13 @@ pub type Simulation {
 }
   claim @fleet.controller.settings == @scenario.settings
 
+  // An operator who rolls back never starts a rollout on top of an unfinished one, so the fleet's
+  // claims about rollbacks apply to the whole run.
+  claim if @scenario.rolls_back { @fleet.is_tidy }
+
+  // The operator is called once each time that the controller stops, and never interrupts it.
+  claim operator_calls(@agenda.items()) <= if @fleet.controller.is_rolling() { 0 } else { 1 }
+
   // The agenda stays in order, and only a step takes anything off it.
   claim every method {
     if is_heap(old @agenda.items(), is_sooner) { is_heap(@agenda.items(), is_sooner) }
@@ -69,6 +76,15 @@ pub spec fn Simulation.has_its_timers(self) -> Bool {
         has_timer(@agenda.items(), index, trial.deadline)
       }
     }
+}
+
+spec fn operator_calls(agenda: [Planned]) -> Int {
+  agenda.count(planned => planned.action == :operator)
+}
+
+// The controller has stopped, and the operator's turn isn't on the agenda.
+spec fn Simulation.is_idle(self) -> Bool {
+  not @fleet.controller.is_rolling() and operator_calls(@agenda.items()) == 0
 }
 
 spec fn has_timer(agenda: [Planned], index: Int, deadline: Duration) -> Bool {
@@ -178,6 +194,7 @@ fn Simulation.step(edit self) -> Bool {
 }
 
 fn Simulation.plan(edit self, delay: Duration, action: Action) {
+  proved require if action == :operator { @is_idle() }
   claim @agenda.items().has(Planned { at: @now + delay, order: old @planned_count, action })
 
   @agenda.push(Planned { at: @now + delay, order: @planned_count, action }, is_sooner)
@@ -190,6 +207,8 @@ fn Simulation.note(edit self, event: Event) { @unread.push_back(Entry { at: @now
 fn Simulation.long_time(self) -> Duration { @scenario.settings.patience() * 2 }
 
 fn Simulation.send(edit self, message: Message, delivery: Action) {
+  proved require delivery != :operator
+  claim operator_calls(@agenda.items()) == operator_calls(old @agenda.items())
   claim if (old self).has_its_timers() { @has_its_timers() }
 
   @note(:sent(message))
@@ -200,6 +219,9 @@ fn Simulation.send(edit self, message: Message, delivery: Action) {
 }
 
 fn Simulation.wake_controller(edit self) {
+  claim @fleet.routers == old @fleet.routers
+  claim if (old self).has_its_timers() { @has_its_timers() }
+
   before = @fleet.controller.saved
   if @fleet.tick_controller(@now) is some(message) {
     @send(:request(@fleet.requests[message]), :deliver_request(message))
@@ -209,6 +231,10 @@ fn Simulation.wake_controller(edit self) {
 }
 
 fn Simulation.deliver_report(edit self, message: Size) {
+  claim @fleet.routers == old @fleet.routers and @fleet.requests == old @fleet.requests
+  claim if @down.has(:controller) { @fleet.controller == old @fleet.controller }
+  claim if (old self).has_its_timers() { @has_its_timers() }
+
   report = @fleet.reports[message]
   if @down.has(:controller) { return @note(:dropped(:report(report), :node_down)) }
 
@@ -220,6 +246,8 @@ fn Simulation.deliver_report(edit self, message: Size) {
 
 // Notes how the rollout or rollback has changed, and calls the operator if it has stopped.
 fn Simulation.watch_controller(edit self, before: controller.Saved) {
+  proved require @fleet.controller.saved == before or operator_calls(@agenda.items()) == 0
+
   after = @fleet.controller.saved
   if after == before { return }
 
@@ -239,6 +267,8 @@ fn Simulation.watch_controller(edit self, before: controller.Saved) {
 
 // Notes why the controller has stopped.
 fn Simulation.call_operator(edit self) {
+  proved require @is_idle()
+
   stopped = @fleet.controller.saved
   @note(match (stopped.phase, stopped.hold) {
     (:rollout, some(hold)) => :held(stopped.done, hold)
@@ -317,6 +347,11 @@ fn Simulation.watch_router(edit self, index: Size, before: Router) {
 // The operator retries after a hold if any retries are left. Otherwise they go on to the next
 // rollout, unless this one has to be rolled back first, or its rollback is stuck.
 fn Simulation.operate(edit self) {
+  proved require @is_idle()
+  claim @fleet.routers == old @fleet.routers and @fleet.requests == old @fleet.requests
+  claim if @down.has(:controller) { @fleet.controller == old @fleet.controller }
+  claim if (old self).has_its_timers() { @has_its_timers() }
+
   if @down.has(:controller) { return @plan(@scenario.settings.limit, :operator) }
 
   rollout = @fleet.controller.saved
@@ -341,6 +376,8 @@ fn Simulation.operate(edit self) {
 }
 
 fn Simulation.start_rollback(edit self) {
+  proved require @is_idle()
+
   rollout = @fleet.controller.saved
   @retries_used = 0
   @note(:rollback_started(rollout.config, rollout.earlier))
@@ -349,6 +386,8 @@ fn Simulation.start_rollback(edit self) {
 }
 
 fn Simulation.start_next_rollout(edit self) {
+  proved require @is_idle() and if @scenario.rolls_back { @fleet.controller.is_finished() }
+
   config = @scenario.configs.get(@outcomes.size) else return
   @retries_used = 0
   @note(:rollout_started(config))
@@ -384,6 +423,24 @@ fn Simulation.crash(edit self, node: Node) {
 }
 
 fn Simulation.restart(edit self, node: Node) {
+  spec was = old @fleet
+  claim @agenda.items() == old @agenda.items() and @fleet.requests == was.requests
+  claim every other: Node {
+    @down.has(other) == (other != node and (old @down).has(other))
+  }
+
+  claim @fleet.controller
+    == if node == :controller {
+      Controller.boot(was.controller.settings, was.controller.saved, @now)
+    } else {
+      was.controller
+    }
+
+  claim every index, router in was.routers {
+    @fleet.routers.get(index)
+      == if node == :router(index) { Router.boot(router.saved) } else { router }
+  }
+
   @down.swap_remove(node)
   @note(:restarted(node))
   match node {
