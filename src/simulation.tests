@@ -401,6 +401,20 @@ test "crashes are planned for each trial of a rollback, and for no other router"
   expect times_of(entries, :crashed(:router(3))).is_empty()
 }
 
+test "crashes are planned for a rollback's first trial, and not if it finishes at once" {
+  (network, trials) = each((Network { ..perfect, loss: 100 }, 2), (perfect, 1))
+  node = each(Node.controller, Node.router(0))
+  crashes = List.filled_by(20, seed => {
+    entries =
+      history(Scenario { ..scenario([:shutdown], network, seed), crash: 100, rolls_back: true })
+    is_unknown = entries.any(entry => entry.event == :held(0, :unknown))
+    if is_unknown == (trials == 2) { times_of(entries, :crashed(node)).size } else { 0 }
+  })
+
+  // A node that's still down misses its crash.
+  expect crashes.max() == trials
+}
+
 test "a trial's crashes come within one limit or three delays, which may be after it has ended" {
   (delay, longest) = each((200ms, 10s), (4s, 12s))
   var latest = 0s, in_trial = 0, after_trial = 0
