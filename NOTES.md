@@ -49,7 +49,7 @@ Rules 1 to 5 hold for a rollback as they do for a rollout, and every run is chec
 - A node that crashes is down for up to six limits.
 - `--limit` is from 10ms to 1h, `--delay` from 1ms to 1h, and `--routers` at most a million. A run
   keeps all of its messages in memory, which for a million routers is about 320 MB with the default
-  faults, and gigabytes with heavy ones.
+  faults, up to twice that if they're rolled back, and gigabytes with heavy faults.
 
 With `--rollback`:
 - A run is the same as without it until the operator would abandon a held rollout. They then start a

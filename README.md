@@ -33,11 +33,18 @@ More to try:
     tmp/main configs                      # the made-up configurations, and which ones sever the link
     tmp/main run dns gateway --messages   # two rollouts, one after the other, with every message
     tmp/main run dns --loss 60 --retries 5
+    tmp/main run dns vlan ntp --retries 3 --rollback   # take a change off again if it gets stuck
     tmp/main sweep dns vlan --runs 10000 --straggle 40 --crash 50   # many seeds, with totals
     tmp/main --help
 
-The same options and seed always give the same run. The exit code is 1 if `run` left a rollout held,
-2 for a wrong command line, 3 if output was lost, and 4 if a rule was broken, which would be a bug.
+When a rollout is held and no retries are left, the operator abandons it, which can leave the fleet
+half changed. With `--rollback`, for `run` or `sweep`, they take the change off again: each router
+that may have it gets an ordinary trial of the last configuration that finished, down to router 1.
+If that's held too, with no retries left, they stop and start no later configuration.
+
+The same options and seed always give the same run. The exit code is 2 for a wrong command line, 3
+if output was lost, and 4 if a rule was broken, which would be a bug. Otherwise it's 5 if `run` left
+a rollback held, or else 1 if it left a rollout held or rolled one back.
 If the reader of `run`'s output stops early, as `head` does, the code is the usual 141. A run that's
 too large for memory exits with 102, or is killed by the system.
 
@@ -54,6 +61,10 @@ The controller repeats each request until it's answered. Once a trial is over, i
 any request about it with `kept` or `reverted`. A running trial is never saved, so a router that
 crashes boots on its confirmed configuration. A controller that crashes asks about the same trial
 again.
+
+A rollback is made of the same messages, so the routers can't tell it from a rollout. It includes
+the held router if an outcome there was ever unknown in this rollout. A later "reverted" doesn't
+clear that router, since it may have kept the change unheard and then reverted to it.
 
 The nodes' rules are in src/router.stet and src/controller.stet. src/fleet.stet joins them,
 src/simulation.stet chooses what happens next, and src/audit.stet watches. NOTES.md has the rules
@@ -80,30 +91,42 @@ and that nobody forges or alters a message.
   fires, a report still counts.
 - A held rollout sends nothing, and no report, timer or crash releases it. What it sent earlier may
   still arrive, and start or confirm a trial.
+- A rollback offers the configuration of the last rollout that finished, and moves on and is held by
+  those same rules, going down. It begins at the held router exactly if one of the rollout's trials
+  there was held as unknown, and otherwise at the one before.
+- Every router that a rollback has passed has that earlier configuration and no trial. Once it has
+  finished, that's true of every router until the next rollout starts. From then on a router only
+  runs the latest rollout's configuration or the last finished one, so the abandoned change can't
+  come back, even as a trial, unless it's one of those. All this is for a fleet in which no rollout
+  was abandoned without a finished rollback.
 
 **The simulation.** These hold for every scenario and seed.
 
 - The clock never passes a trial's deadline while the trial is running and its router is up.
 - A node that's down doesn't change, so neither a message, a timer nor the operator acts on it. It
   comes back with only what it had saved.
-- A run can't end with a trial still running, or with a rollout that's under way. That every run
-  does end is only tested.
+- A run can't end with a trial still running, or with a rollout or rollback that's under way. That
+  every run does end is only tested.
+- The operator never interrupts a rollout or rollback that's under way. One who rolls back starts no
+  rollout until the last is finished or rolled back, so what's proved of rollbacks applies to them.
 
 **The command.** These are about the code that main returns, which a closed pipe overrides.
 
 - Every event that the simulation gives out is shown to the audit, and no command runs a simulation
   without it. If the audit finds a breach, the exit code is 4, or 3 if output was lost too.
-- Unless a rule was broken or output was lost, `run` exits with 1 if any rollout in its summary was
-  left held, and with 0 if none was. That the summary lists every rollout rightly is only tested.
+- Unless a rule was broken or output was lost, `run` exits with 5 if a rollback in its summary was
+  left held, or else with 1 if any rollout there was left held or rolled back, or else with 0. That
+  the summary lists every rollout and rollback rightly is only tested.
 
 Nothing is proved about panics, or about running out of memory.
 
 ## What's only checked or tested
-- **Checked on every run:** the audit checks the five rules in NOTES.md again, from the events. It
-  checks that an unknown outcome ends in a hold, but not how soon.
+- **Checked on every run:** the audit checks the six rules in NOTES.md again, from the events, for
+  rollouts and rollbacks. It checks that an unknown outcome ends in a hold, but not how soon.
 - **Tested:** that the audit's checks notice each kind of breach, and that the events tell what the
   nodes really did.
 - **Tested, on generated and stormy runs:** that the simulation fires the controller's timer on
-  time, when the operator acts and how often they retry, and how long a node is down.
-- **Tested:** that harmless changes do get through, that each of the network's faults and each kind
-  of crash really happens, the command line and what's printed.
+  time, when the operator acts and how often they retry, how long a node is down, and that
+  `--rollback` changes nothing before the first rollback.
+- **Tested:** that harmless changes and rollbacks do get through, that each of the network's faults
+  and each kind of crash really happens, the command line and what's printed.
