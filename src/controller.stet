@@ -3,20 +3,22 @@
 // For each router in turn it offers a trial, probes the router over the trial's configuration, and
 // then confirms. It repeats the current request until there's an answer or its patience runs out.
 // A rollback does the same with the earlier configuration, and takes the routers in reverse.
+// A rollout may have a window, and is held when that closes.
 import ./configs { Config }
 import ./messages { Ask, Report, Request }
 
 pub type Limit = Duration where 10ms <= it <= 1h, "must be from 10ms to 1h"
+pub type Window = Duration where 1ms <= it <= 1000h, "must be from 1ms to 1000h"
 
 // The controller is given these each time that it boots.
-pub data Settings { routers: Size, limit: Limit }
+pub data Settings { routers: Size, limit: Limit, window: Window? = none }
 
 fn Settings.resend_interval(self) -> Duration { @limit / 10 }
 
 // One limit for an earlier trial to end, one for this trial, and one to hear how it went.
 pub fn Settings.patience(self) -> Duration { @limit * 3 }
 
-pub type Hold = reverted | unknown
+pub type Hold = reverted | unknown | window_closed
 
 // A rollout that has finished stays in `rollout`.
 pub type Phase = rollout | rollback | rolled_back
@@ -29,8 +31,13 @@ pub data Saved {
   trial: Int,       // the latest trial's number, or 0 before the first
   hold: Hold?,
   phase: Phase = :rollout,
-  was_unknown: Bool = false,  // whether any trial at the current router was held as unknown
+  was_unknown: Bool = false,    // whether a hold left any outcome at the current router unknown
+  closes_at: Duration? = none,  // when the rollout's window closes; a rollback has none
 } where trial >= 0
+
+pub fn Saved.is_window_closed(self, now: Duration) -> Bool {
+  @closes_at is some(close) and now >= close
+}
 
 // What the current router is offered.
 pub fn Saved.target(self) -> Config {
@@ -106,13 +113,16 @@ pub fn Controller.is_rolling(self) -> Bool {
     and @saved.phase != :rolled_back
 }
 
-// When `tick` next has something to do, or none if the rollout is finished or held.
+// When `tick` next has something to do, or none if the rollout is finished or held. That's in the
+// past if the window closed while the controller was down.
 pub fn Controller.wake_at(self) -> Duration? {
   // A rollout that's under way always has a timer, and doesn't sleep past the end of its patience.
   claim (result is not none) == @is_rolling()
   claim if result is some(at) { at <= @give_up_at and at <= @send_at }
 
-  if @is_rolling() { min(@send_at, @give_up_at) } else { none }
+  if not @is_rolling() { return none }
+  due = min(@send_at, @give_up_at)
+  if @saved.closes_at is some(close) { min(due, close) } else { due }
 }
 
 fn Controller.begin_trial(edit self, now: Duration) {
@@ -123,15 +133,23 @@ fn Controller.begin_trial(edit self, now: Duration) {
 // The operator starts a rollout at the first router, abandoning any earlier one.
 pub fn Controller.start(edit self, config: Config, now: Duration) {
   spec was = old @saved
-  claim @saved
-    == Saved { config, earlier: @saved.earlier, done: 0, trial: was.trial + 1, hold: none }
+  claim @saved == Saved {
+    config,
+    earlier: @saved.earlier,
+    done: 0,
+    trial: was.trial + 1,
+    hold: none,
+    closes_at: if @settings.window is some(window) { some(now + window) } else { none },
+  }
+
   claim @is_fresh(now)
 
   // Only a rollout that reached every router becomes the one to go back to.
   claim @saved.earlier == if was.done < @settings.routers { was.earlier } else { was.config }
 
   earlier = if @saved.done >= @settings.routers { @saved.config } else { @saved.earlier }
-  @saved = Saved { config, earlier, done: 0, trial: @saved.trial, hold: none }
+  closes_at = @settings.window.map(window => now + window)
+  @saved = Saved { config, earlier, done: 0, trial: @saved.trial, hold: none, closes_at }
   @begin_trial(now)
 }
 
@@ -153,15 +171,22 @@ pub fn Controller.roll_back(edit self, now: Duration) {
   claim if was.hold is none or was.phase != :rollout {
     self == old self
   } else if first < 0 {
-    @saved == Saved { ..was, phase: :rolled_back, hold: none }
+    @saved == Saved { ..was, phase: :rolled_back, hold: none, closes_at: none }
   } else {
-    @saved == Saved { ..was, phase: :rollback, done: first, trial: was.trial + 1, hold: none }
-      and @is_fresh(now)
+    @saved == Saved {
+      ..was,
+      phase: :rollback,
+      done: first,
+      trial: was.trial + 1,
+      hold: none,
+      closes_at: none,
+    } and @is_fresh(now)
   }
 
   if @saved.hold is none or @saved.phase != :rollout { return }
   @saved.hold = none
   @saved.phase = :rollback
+  @saved.closes_at = none
 
   // After an unknown outcome the router may have the change, even if a later trial reverted, since
   // it would have reverted to that change. Or a late offer may yet reach it.
@@ -184,8 +209,13 @@ fn Controller.move_on(edit self, now: Duration) {
 
 // Returns the request that's due, if there is one.
 pub fn Controller.tick(edit self, now: Duration) -> Request? {
-  // Silence never moves the rollout on, and too much of it holds the rollout.
-  claim if (old self).is_rolling() and now >= old @give_up_at {
+  spec is_closed = old @saved.closes_at is some(close) and now >= close
+
+  // Silence never moves the rollout on, and too much of it holds the rollout. So does the window's
+  // close, which comes first.
+  claim if (old self).is_rolling() and is_closed {
+    @saved == Saved { ..old @saved, hold: :window_closed, was_unknown: true }
+  } else if (old self).is_rolling() and now >= old @give_up_at {
     @saved == Saved { ..old @saved, hold: :unknown, was_unknown: true }
   } else {
     @saved == old @saved
@@ -198,7 +228,8 @@ pub fn Controller.tick(edit self, now: Duration) -> Request? {
   }
 
   // Until it gives up, it repeats its request every tenth of the limit, and offers the whole limit.
-  claim (result is not none) == ((old self).is_rolling() and old @send_at <= now < old @give_up_at)
+  claim (result is not none)
+    == ((old self).is_rolling() and not is_closed and old @send_at <= now < old @give_up_at)
   claim @stage == old @stage
   claim @send_at == if result is none { old @send_at } else { now + @settings.limit / 10 }
   claim if result?.ask is some(:offer(config, limit)) {
@@ -207,8 +238,11 @@ pub fn Controller.tick(edit self, now: Duration) -> Request? {
   }
 
   if not @is_rolling() { return none }
-  if now >= @give_up_at {
-    @saved.hold = :unknown
+  has_closed = @saved.is_window_closed(now)
+  if has_closed or now >= @give_up_at {
+    @saved.hold = if has_closed { :window_closed } else { :unknown }
+
+    // Either way, the router may yet keep the trial, or may have already.
     @saved.was_unknown = true
     return none
   }

@@ -1,8 +1,8 @@
 import ./messages { Answer, TrialId }
 
 // Trial 1 of dns is under way on the first of two routers.
-fn rolling() -> Controller {
-  var controller = Controller.new(Settings { routers: 2, limit: 10s })
+fn rolling(window: Window? = none) -> Controller {
+  var controller = Controller.new(Settings { routers: 2, limit: 10s, window })
   expect controller.tick(0s) is none
   controller.start(:dns, 0s)
   expect controller.tick(0s) == offer(0, 1)
@@ -94,10 +94,10 @@ test "patience starts afresh with the next router, a retry, a new rollout or a r
 }
 
 test "a hold outlasts late reports and a crash, until the operator retries with a new trial" {
-  var controller = rolling()
+  var controller = rolling(window: 1h)
   _ = controller.hear(0, 1, :kept)
   reason = each(Hold.all)
-  _ = if reason == :reverted { controller.hear(1, 2, :reverted) } else { controller.tick(1m) }
+  controller.hold(reason)
   expect controller.hear(1, 2, each(Answer.all)) is none
 
   controller = Controller.boot(controller.settings, controller.saved, 0s)
@@ -131,9 +131,14 @@ fn offer_back(router: Size, trial: TrialId, config: Config = :factory) -> Reques
   Request { router, trial, ask: :offer(config, 10s) }
 }
 
-// Holds the current trial for this reason.
+// Holds the current trial for this reason. A window has to be an hour long.
 fn Controller.hold(edit self, reason: Hold) {
-  _ = if reason == :reverted { @hear(@saved.done, @saved.trial, :reverted) } else { @tick(1m) }
+  _ = match reason {
+    :reverted => @hear(@saved.done, @saved.trial, :reverted)
+    :unknown => @tick(1m)
+    :window_closed => @tick(1h)
+  }
+
   expect @saved.hold == reason
 }
 
@@ -142,8 +147,8 @@ fn Controller.maybe_crash(edit self) {
   if each(true, false) { self = Controller.boot(@settings, @saved, 0s) }
 }
 
-test "a rollback begins at the held router only if a trial there was held as unknown" {
-  var controller = rolling()
+test "a rollback begins at the held router unless each trial there was held as reverted" {
+  var controller = rolling(window: 1h)
   _ = controller.hear(0, 1, :kept)
   holds = List.filled_by(2, _ => each(Hold.all))
   for reason in holds {
@@ -154,7 +159,7 @@ test "a rollback begins at the held router only if a trial there was held as unk
 
   _ = controller.hear(1, 3, each(Answer.all))
   controller.roll_back(0s)
-  expect controller.tick(0s) == offer_back(if holds.has(:unknown) { 1 } else { 0 }, 4)
+  expect controller.tick(0s) == offer_back(if holds == [:reverted, :reverted] { 0 } else { 1 }, 4)
 }
 
 test "an unknown outcome at an earlier router doesn't count against the held one" {
@@ -175,7 +180,7 @@ test "a rollback goes down to the first router, and can be held and retried on t
   expect controller.hear(1, 2, :kept) == offer_back(1, 3)  // That report was about the change.
   expect controller.hear(1, 3, :kept) == offer_back(0, 4)
 
-  controller.hold(each(Hold.all))
+  controller.hold(each(Hold.reverted, Hold.unknown))  // A rollback has no window.
   controller.maybe_crash()
   controller.roll_back(0s)  // This is no way past a held rollback.
   expect controller.hear(0, 4, :kept) is none and controller.saved.phase == :rollback
@@ -217,4 +222,59 @@ test "a rollback does nothing unless the rollout is held" {
   var controller = rolling()
   controller.roll_back(1s)
   expect controller == rolling()
+}
+
+test "the timer is set for the window's close, which holds the rollout at any stage" {
+  var controller = rolling(window: 500ms)
+  answers = [Answer.started, Answer.reachable, Answer.kept]
+  for answer in answers[..each(0..=3)] { _ = controller.hear(0, 1, answer) }
+  expect controller.tick(499ms) is none and controller.wake_at() == 500ms
+  expect controller.tick(500ms) is none and controller.saved.hold == :window_closed
+  expect controller.wake_at() is none
+}
+
+test "the close comes before a request or an unknown outcome that's due at that moment" {
+  close: Window = each(1s, 30s)
+  var controller = rolling(window: close)
+  expect controller.tick(close) is none and controller.saved.hold == :window_closed
+}
+
+test "a retry, a crash or the next router doesn't move the close, and a new rollout has its own" {
+  var controller = rolling(window: 1h)
+  controller.hold(:reverted)
+  controller.retry(5s)
+  controller = Controller.boot(controller.settings, controller.saved, 6s)
+  controller.receive(Report { router: 0, trial: 2, answer: :kept }, 7s)
+  expect controller.saved.done == 1 and controller.saved.closes_at == 1h
+
+  controller.start(:ntp, 8s)
+  expect controller.saved.closes_at == 1h + 8s
+}
+
+test "a controller that was down at the close holds the rollout before it sends anything" {
+  var controller = rolling(window: 5s)
+  now = each(5s, 1m)
+  controller = Controller.boot(controller.settings, controller.saved, now)
+  expect controller.tick(now) is none and controller.saved.hold == :window_closed
+}
+
+test "a rollout that's held or finished at the close stays as it is" {
+  var controller = rolling(window: 1h)
+  if each(true, false) {
+    controller.hold(each(Hold.reverted, Hold.unknown))
+  } else {
+    _ = controller.hear(0, 1, :kept)
+    _ = controller.hear(1, 2, :kept)
+  }
+
+  before = controller.saved
+  expect controller.tick(1h) is none and controller.saved == before
+}
+
+test "a rollback has no window" {
+  var controller = rolling(window: 1h)
+  controller.hold(:window_closed)
+  controller.roll_back(2h)
+  expect controller.tick(2h) == offer_back(0, 2)
+  expect controller.tick(4h) is none and controller.saved.hold == :unknown
 }

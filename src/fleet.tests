@@ -1,7 +1,7 @@
 // These tests play the network by hand, to reach the exact orders of events that are dangerous.
 
-fn fleet_rolling(config: Config, routers: Size = 1) -> Fleet {
-  var fleet = Fleet.new(Settings { routers, limit: 10s })
+fn fleet_rolling(config: Config, routers: Size = 1, window: controller.Window? = none) -> Fleet {
+  var fleet = Fleet.new(Settings { routers, limit: 10s, window })
   fleet.start(config, 0s)
   fleet
 }
@@ -202,4 +202,25 @@ test "a rollback undoes a late confirmation that comes after it has begun" {
 
   fleet.settle(40s)
   fleet.expect_restored(:factory, 41s)
+}
+
+test "a confirmation that's on its way at the close still keeps the trial, and is rolled back" {
+  var fleet = fleet_rolling(:dns, window: 1s)
+  straggler = fleet.withhold_confirmation()
+  expect fleet.tick_controller(1s) is none
+  fleet.relay(straggler, 2s)
+  expect fleet.routers[0].saved.confirmed == :dns and fleet.controller.saved.hold == :window_closed
+
+  fleet.roll_back(11s)
+  fleet.settle(11s)
+  fleet.expect_restored(:factory, 12s)
+}
+
+test "an offer that's on its way at the close can't start its trial after the rollback" {
+  var fleet = fleet_rolling(:dns, window: 1s)
+  _ = fleet.send(0s)
+  expect fleet.tick_controller(1s) is none
+  fleet.roll_back(11s)
+  fleet.settle(11s)
+  fleet.expect_restored(:factory, 12s)
 }

@@ -70,6 +70,7 @@ fn describe_hold(router: Size, hold: Hold) -> Text {
   match hold {
     :reverted => "{router_name(router)} reverted"
     :unknown => "the outcome at {router_name(router)} is unknown"
+    :window_closed => "its window closed at {router_name(router)}"
   }
 }
 
