@@ -1,6 +1,6 @@
 // Scenarios for tests that have to hold of every run.
 import ./configs { Config }
-import ./controller { Limit, Settings }
+import ./controller { Limit, Settings, Window }
 import ./network { Delay, Network, Percent }
 import ./simulation { Scenario }
 
@@ -46,4 +46,20 @@ pub fn stormy_scenarios() -> List<Scenario> {
     configs: [Config; 3] = [:dns, :gateway, :vlan]
     Sample { configs, routers: 3, retries: 3, pace, chances: [20, 40, 30, 60], seed }.scenario()
   }))
+}
+
+pub fn with_window(scenario: Scenario, window: Window) -> Scenario {
+  Scenario { ..scenario, settings: Settings { ..scenario.settings, window } }
+}
+
+// A window's length in tenths of the limit, so that it often closes just as a timer is due.
+pub type Tenths = Int where 1 <= it <= 200
+
+pub fn Sample.windowed(self, tenths: Tenths) -> Scenario {
+  with_window(@scenario(), @pace.limit / 10 * tenths)
+}
+
+pub fn stormy_windows() -> List<Scenario> {
+  stormy_scenarios()
+    .map(stormy => with_window(stormy, stormy.settings.limit / 10 * (1 + stormy.seed * 3)))
 }

@@ -174,7 +174,7 @@ fn Simulation.step(edit self) -> Bool {
 
   wake_at = if @down.has(:controller) { none } else { @fleet.controller.wake_at() }
   if wake_at is some(at) and at <= (@agenda.peek()?.at else at) {
-    @now = at
+    @now = max(@now, at)  // A window may have closed while the controller was down.
     @wake_controller()
     return true
   }
@@ -344,8 +344,9 @@ fn Simulation.watch_router(edit self, index: Size, before: Router) {
   }
 }
 
-// The operator retries after a hold if any retries are left. Otherwise they go on to the next
-// rollout, unless this one has to be rolled back first, or its rollback is stuck.
+// The operator retries after a hold if any retries are left and no window has closed. Otherwise
+// they go on to the next rollout, unless this one has to be rolled back first, or its rollback is
+// stuck.
 fn Simulation.operate(edit self) {
   proved require @is_idle()
   claim @fleet.routers == old @fleet.routers and @fleet.requests == old @fleet.requests
@@ -355,7 +356,8 @@ fn Simulation.operate(edit self) {
   if @down.has(:controller) { return @plan(@scenario.settings.limit, :operator) }
 
   rollout = @fleet.controller.saved
-  if rollout.hold is not none and @retries_used < @scenario.retries {
+  may_retry = @retries_used < @scenario.retries and not rollout.is_window_closed(@now)
+  if rollout.hold is not none and may_retry {
     @retries_used += 1
     @note(:retried(rollout.done))
     @fleet.retry(@now)

@@ -1,5 +1,5 @@
 import ./messages { Report, Request }
-import ./samples { Sample, both_ways, stormy_scenarios }
+import ./samples { Sample, both_ways, Tenths, stormy_scenarios, stormy_windows, with_window }
 
 const perfect = Network { loss: 0, repeat: 0, straggle: 0, delay: 1ms }
 const rough = Network { loss: 30, repeat: 30, straggle: 20, delay: 500ms }
@@ -203,13 +203,22 @@ fn check_patience(scenario: Scenario) {
   }
 }
 
+// When the operator acts. One more configuration shows when they abandon the last rollout, too.
+fn operator_turns(scenario: Scenario) -> List<Duration> {
+  history(Scenario { ..scenario, configs: scenario.configs + [Config.dns] })
+    .filter(entry => entry.event is :rollout_started(_) | :retried(_) | :rollback_started(_, _))
+    .map(entry => entry.at)
+}
+
 // The operator acts one limit after the controller stops, or later if it's down. They retry the
-// held router until its retries are spent. Then they roll back if they're meant to, and start the
-// next configuration unless the rollback was left held.
+// held router until its retries are spent or its rollout's window has closed. Then they roll back
+// if they're meant to, and start the next configuration unless the rollback was left held.
 fn check_operator(scenario: Scenario) {
   var outcomes = List<Outcome>(), config = Config.factory, retries = 0
   var acts_at = 0s, held_at: Size? = none, is_put_off = false
   var earlier = Config.factory, owes_rollback = false, has_stopped = false
+  var closes_at: Duration? = none
+  turns = operator_turns(scenario)
   for entry in history(scenario) {
     if entry.event is :rollout_started(_) | :retried(_) | :rollback_started(_, _) {
       expect entry.at == acts_at or (entry.at > acts_at and is_put_off)
@@ -220,6 +229,7 @@ fn check_operator(scenario: Scenario) {
       :rollout_started(next) => {
         expect scenario.configs.get(outcomes.size) == next
         config = next
+        closes_at = scenario.settings.window.map(window => entry.at + window)
         retries = 0
       }
       :retried(router) => {
@@ -229,7 +239,8 @@ fn check_operator(scenario: Scenario) {
       :moved_on(_) | :moved_back(_, _) => retries = 0
       :held(router, hold) => {
         held_at = router
-        if retries == scenario.retries {
+        turn = turns.first_where(at => at > entry.at) else panic("the operator never came")
+        if retries == scenario.retries or (closes_at is some(close) and turn >= close) {
           outcomes.push(Outcome { config, done: router, hold })
           owes_rollback = scenario.rolls_back
         }
@@ -273,12 +284,47 @@ fn check_operator(scenario: Scenario) {
   expect outcomes.size == scenario.configs.size or has_stopped
 }
 
+// A rollout is held for its window exactly if it's under way at the close. That's the first thing
+// to happen from then on, or else the first after the controller restarts, and nothing more of that
+// rollout follows. Meanwhile the clock never goes back.
+fn check_window(scenario: Scenario) {
+  var closes_at: Duration? = none, under_way_at: Size? = none, is_down = false, now = 0s
+  for entry in history(scenario) {
+    expect entry.at >= now
+    if closes_at is some(close) and entry.at >= close {
+      if not is_down and under_way_at is some(router) {
+        expect entry == Entry { at: max(now, close), event: :held(router, :window_closed) }
+      } else {
+        expect entry.event is not :sent(:request(_)) | :retried(_) | :held(_, _)
+      }
+    } else {
+      expect entry.event is not :held(_, :window_closed) | :rollback_held(_, :window_closed)
+    }
+
+    now = entry.at
+    match entry.event {
+      :rollout_started(_) => {
+        closes_at = scenario.settings.window.map(window => now + window)
+        under_way_at = 0
+      }
+      :retried(router) => under_way_at = router
+      :moved_on(router) => under_way_at = router + 1
+      :held(_, _) | :rollout_finished(_) => under_way_at = none
+      :rollback_started(_, _) => closes_at = none
+      :crashed(:controller) => is_down = true
+      :restarted(:controller) => is_down = false
+      else => {}
+    }
+  }
+}
+
 fn check_timeline(scenario: Scenario) {
   for variant in both_ways(scenario) {
     check_downtime(variant)
     check_trial_times(variant)
     check_patience(variant)
     check_operator(variant)
+    check_window(variant)
   }
 }
 
@@ -288,6 +334,54 @@ test "the nodes and the operator keep to their times" (sample: Sample) {
 
 test "the nodes and the operator keep to their times in a storm" {
   for stormy in stormy_scenarios() { check_timeline(stormy) }
+}
+
+test "the nodes and the operator keep to their times with a window" (
+  sample: Sample,
+  tenths: Tenths,
+) {
+  check_timeline(sample.windowed(tenths))
+}
+
+test "the nodes and the operator keep to their times with a window, in a storm" {
+  for stormy in stormy_windows() { check_timeline(stormy) }
+}
+
+// The run first differs from one with no window at a hold as a window closed, or at a retry that
+// would have come after the close.
+fn check_same_until_close(scenario: Scenario) {
+  window = scenario.settings.window else panic("no window")
+  for variant in both_ways(scenario) {
+    plain = history(Scenario { ..variant, settings: Settings { ..variant.settings, window: none } })
+    windowed = history(variant)
+    var closes_at: Duration? = none
+    for index in 0..max(plain.size, windowed.size) {
+      if windowed.get(index)?.event is some(:held(_, :window_closed)) { break }
+      entry = plain[index]
+      if entry.event is :retried(_) and closes_at is some(close) and entry.at >= close { break }
+
+      expect windowed.get(index) == entry
+      if entry.event is :rollout_started(_) { closes_at = entry.at + window }
+      if entry.event is :rollback_started(_, _) { closes_at = none }
+    }
+  }
+}
+
+test "a run is the same until a close stops something" (sample: Sample, tenths: Tenths) {
+  check_same_until_close(sample.windowed(tenths))
+}
+
+test "a run is the same until a close stops something, in a storm" {
+  for stormy in stormy_windows() { check_same_until_close(stormy) }
+}
+
+test "a window may close at the very moment of any event" {
+  stormy = Scenario { ..scenario([:vlan], rough, each(0..8)), retries: 1, crash: 60 }
+  for entry in history(stormy) {
+    window = controller.Window.of(entry.at) else continue
+    check_timeline(with_window(stormy, window))
+    check_same_until_close(with_window(stormy, window))
+  }
 }
 
 fn check_same_until_rollback(scenario: Scenario) {
