@@ -13,6 +13,7 @@ pub table Rule | wording: Str {
   moves_on     | "the rollout moves on only when the router says that it kept the change"
   holds        | "the rollout is held if the router reverted or nobody knows"
   restored     | "a finished rollback has taken the change off every router for good"
+  in_window    | "the controller sends nothing for a rollout once its window has closed"
 }
 
 pub data Breach { rule: Rule, at: Duration, seed: Int }
@@ -57,7 +58,8 @@ type Audit {
   current_trial: Int? = none,
   is_rolling: Bool = false,
   is_rollback: Bool = false,
-  was_unknown: Bool = false,  // whether the rollout has been held as unknown at the current router
+  was_unknown: Bool = false,  // whether a hold left any outcome at the current router unknown
+  started_at: Duration = 0s,  // when the latest rollout did
   last_sent_trial: Int = 0,
   last_undone_trial: Int = 0,  // the last one sent before the latest rollback finished
 }
@@ -141,12 +143,17 @@ fn Audit.observe_controller(edit self, event: Event) {
     :rollout_started(config) => {
       @check(:holds, not @is_rolling)
       @config = config
+      @started_at = @now
       @is_rollback = false
       @was_unknown = false
       @turn_to(0)
     }
     :retried(_) => @turn_to(@current_router)
     :sent(:request(request)) => {
+      if @settings.window is some(window) and not @is_rollback {
+        @check(:in_window, @now - @started_at < window)
+      }
+
       @check(:holds, @is_rolling)
       @check(:moves_on, request.router == @current_router)
       @current_trial = request.trial
@@ -158,7 +165,7 @@ fn Audit.observe_controller(edit self, event: Event) {
       @turn_to(router + 1)
     }
     :held(_, hold) => {
-      if hold == :unknown { @was_unknown = true }
+      if hold is :unknown | :window_closed { @was_unknown = true }
       @is_rolling = false
     }
     :rollout_finished(_) => {

@@ -1,5 +1,5 @@
 import ./messages { Answer, Ask, Report, TrialId }
-import ./samples { Sample, stormy_scenarios }
+import ./samples { Sample, Tenths, stormy_scenarios, stormy_windows }
 
 test "no scenario breaks a rule" (sample: Sample) {
   run = play(sample.scenario(), _ => {})
@@ -26,6 +26,19 @@ test "no rollback breaks a rule, or leaves the fleet half changed, in a storm" {
   for stormy in stormy_scenarios() { check_with_rollback(stormy) }
 }
 
+fn check_with_window(scenario: Scenario) {
+  expect play(scenario, _ => {}).outcomes.size == 3
+  check_with_rollback(scenario)
+}
+
+test "no window breaks a rule, or spoils a rollback" (sample: Sample, tenths: Tenths) {
+  check_with_window(sample.windowed(tenths))
+}
+
+test "no window breaks a rule, or spoils a rollback, in a storm" {
+  for stormy in stormy_windows() { check_with_window(stormy) }
+}
+
 // No command line gives this scenario. With no routers, the controller never says that it's done.
 test "a run that breaks a rule fails, and names its seed" (sample: Sample) {
   scenario = Scenario {
@@ -38,8 +51,8 @@ test "a run that breaks a rule fails, and names its seed" (sample: Sample) {
 }
 
 // The rest show that the audit does notice each kind of breach.
-fn broken_rule(history: [(Duration, Event)]) -> Rule? {
-  var audit = Audit { settings: Settings { routers: 1, limit: 10s }, seed: 0 }
+fn broken_rule(history: [(Duration, Event)], window: controller.Window? = none) -> Rule? {
+  var audit = Audit { settings: Settings { routers: 1, limit: 10s, window }, seed: 0 }
   {
     for (at, event) in history { audit.observe(Entry { at, event }) }
     audit.finish()
@@ -279,4 +292,44 @@ test "a change that's still there after its rollback, or comes back, is noticed"
   expect after_revert([roll_back, finish_back, late_trial]) == :restored
   expect after_restoring([hear_back, move_back, finish_back, :rollout_started(:ntp), late_trial])
     == :restored
+}
+
+const probe: Event = :sent(request(2, :probe))
+const close: Event = :held(0, :window_closed)
+
+// A rollout's window opens at 100s and closes at 160s, and `rest` happens meanwhile or afterwards.
+fn with_window(rest: [(Duration, Event)]) -> Rule? {
+  var history: List<(Duration, Event)> = [(100s, :rollout_started(:dns))]
+  history.extend(rest)
+  broken_rule(history, window: 60s)
+}
+
+test "a request may go out until the close, or later for a rollback or the next rollout" {
+  expect with_window([(159_999ms, probe), (160s, close)]) is none
+  expect with_window([
+    (160s, close),
+    (170s, :rollout_started(:ntp)),
+    (170s, probe),
+    (200s, give_up),
+  ]) is none
+  expect with_window([
+    (160s, close),
+    (170s, roll_back),
+    (170s, offer_back),
+    (200s, :rollback_held(0, :unknown)),
+  ]) is none
+}
+
+test "a request at or after the close is noticed, even after a retry or a crash" {
+  expect with_window([(160s, probe)]) == :in_window
+  expect with_window([(130s, give_up), (140s, :retried(0)), (161s, probe)]) == :in_window
+  expect with_window([
+    (150s, :crashed(:controller)),
+    (170s, :restarted(:controller)),
+    (170s, probe),
+  ]) == :in_window
+}
+
+test "a rollback that skips the router where the window closed is noticed" {
+  expect with_window([(160s, close), (170s, roll_back), (170s, finish_back)]) == :moves_on
 }
