@@ -3,7 +3,7 @@ import cli
 import io
 import ./audit
 import ./configs { Config }
-import ./controller { Limit, Settings }
+import ./controller { Limit, Settings, Window }
 import ./narration
 import ./network { Delay, Network, Percent }
 import ./simulation { Scenario }
@@ -21,6 +21,7 @@ data Rollout {
   limit: Limit = 10s,      // how long a trial lasts unless it's confirmed
   retries: Size = 0,       // how often the operator retries a held router
   rollback: Bool = false,  // roll back a rollout that the operator gives up on
+  window: Window? = none,  // hold each rollout this long after it starts
   loss: Percent = 10,      // the chance that a message is lost
   repeat: Percent = 10,    // the chance that it arrives twice
   straggle: Percent = 5,   // the chance that it's up to six limits late
@@ -62,7 +63,7 @@ fn Rollout.scenario(self, configs: [Config]) -> Scenario {
     configs: copy configs,
     retries: @retries,
     rolls_back: @rollback,
-    settings: Settings { routers: @routers, limit: @limit },
+    settings: Settings { routers: @routers, limit: @limit, window: @window },
     network: Network { loss: @loss, repeat: @repeat, straggle: @straggle, delay: @delay },
     crash: @crash,
     seed: @seed,

@@ -235,6 +235,190 @@ test "a router that says it reverted is rolled back if an earlier outcome there 
   })
 }
 
+test "each rollout is held when its own window closes, and isn't retried" with scenarios {
+  stdout = """
+       0.000s  operator    starts rolling out dns
+       0.001s  router 1    starts trial 1 of dns
+       0.005s  router 1    keeps dns, as trial 1 is confirmed
+       0.006s  controller  hears that router 1 kept the change
+       0.007s  router 2    starts trial 2 of dns
+       0.009s  controller  HOLDS the rollout: its window closed at router 2
+      10.007s  router 2    reverts to factory, as trial 2 wasn't confirmed
+      10.009s  operator    starts rolling out ntp
+      10.010s  router 1    starts trial 3 of ntp
+      10.014s  router 1    keeps ntp, as trial 3 is confirmed
+      10.015s  controller  hears that router 1 kept the change
+      10.016s  router 2    starts trial 4 of ntp
+      10.018s  controller  HOLDS the rollout: its window closed at router 2
+      20.016s  router 2    reverts to factory, as trial 4 wasn't confirmed
+
+    dns: held, because its window closed at router 2
+    ntp: held, because its window closed at router 2
+    router 1 runs ntp
+    routers 2 to 3 run factory
+
+    """
+  with_tool(() => {
+    expect run_command("run dns ntp --routers 3 --retries 3 --window 9ms {perfect_network}")
+      == CommandResult { exit_code: 1, stdout }
+  })
+}
+
+test "the close comes before a report that arrives at that moment" with scenarios {
+  stdout = """
+       0.000s  operator    starts rolling out dns
+       0.000s  network     "offer" for trial 1, to router 1: sent
+       0.001s  network     "offer" for trial 1, to router 1: arrived
+       0.001s  router 1    starts trial 1 of dns
+       0.001s  network     "started" for trial 1, from router 1: sent
+       0.002s  controller  HOLDS the rollout: its window closed at router 1
+       0.002s  network     "started" for trial 1, from router 1: arrived
+      10.001s  router 1    reverts to factory, as trial 1 wasn't confirmed
+
+    dns: held, because its window closed at router 1
+    router 1 runs factory
+
+    """
+  with_tool(() => {
+    expect run_command("run dns --routers 1 --window 2ms --messages {perfect_network}")
+      == CommandResult { exit_code: 1, stdout }
+  })
+}
+
+test "a rollout that finishes inside its window gets no new line" with scenarios {
+  stdout = """
+       0.000s  operator    starts rolling out dns
+       0.001s  router 1    starts trial 1 of dns
+       0.005s  router 1    keeps dns, as trial 1 is confirmed
+       0.006s  controller  hears that router 1 kept the change
+       0.007s  router 2    starts trial 2 of dns
+       0.011s  router 2    keeps dns, as trial 2 is confirmed
+       0.012s  controller  hears that router 2 kept the change
+       0.012s  controller  has finished rolling out dns
+      10.012s  operator    starts rolling out ntp
+      10.013s  router 1    starts trial 3 of ntp
+      10.017s  router 1    keeps ntp, as trial 3 is confirmed
+      10.018s  controller  hears that router 1 kept the change
+      10.019s  router 2    starts trial 4 of ntp
+      10.023s  router 2    keeps ntp, as trial 4 is confirmed
+      10.024s  controller  hears that router 2 kept the change
+      10.024s  controller  has finished rolling out ntp
+
+    dns: finished on 2 routers
+    ntp: finished on 2 routers
+    routers 1 to 2 run ntp
+
+    """
+  with_tool(() => {
+    expect run_command("run dns ntp --routers 2 --window 13ms {perfect_network}")
+      == CommandResult { stdout }
+  })
+}
+
+test "a retry doesn't move the close" with scenarios {
+  stdout = """
+       0.000s  operator    starts rolling out dns
+      30.000s  controller  HOLDS the rollout: the outcome at router 1 is unknown
+      40.000s  operator    releases the hold, to try router 1 again
+      60.000s  controller  HOLDS the rollout: its window closed at router 1
+
+    dns: held, because its window closed at router 1
+    router 1 runs factory
+
+    """
+  with_tool(() => {
+    expect run_command("run dns --routers 1 --loss 100 --crash 0 --retries 5 --window 60s")
+      == CommandResult { exit_code: 1, stdout }
+  })
+}
+
+test "a rollout that's held at the close keeps its reason, and its rollback has no window"
+    with scenarios {
+  stdout = """
+       0.000s  operator    starts rolling out vlan
+       0.001s  router 1    starts trial 1 of vlan
+       0.005s  router 1    keeps vlan, as trial 1 is confirmed
+       0.006s  controller  hears that router 1 kept the change
+       0.007s  router 2    starts trial 2 of vlan
+       0.011s  router 2    keeps vlan, as trial 2 is confirmed
+       0.012s  controller  hears that router 2 kept the change
+       0.013s  router 3    starts trial 3 of vlan
+      10.013s  router 3    reverts to factory, as trial 3 wasn't confirmed
+      10.014s  controller  HOLDS the rollout: router 3 reverted
+      20.014s  operator    starts rolling back vlan to factory
+      20.015s  router 2    starts trial 4 of factory
+      20.019s  router 2    keeps factory, as trial 4 is confirmed
+      20.020s  controller  hears that router 2 is back on factory
+      20.021s  router 1    starts trial 5 of factory
+      20.025s  router 1    keeps factory, as trial 5 is confirmed
+      20.026s  controller  hears that router 1 is back on factory
+      20.026s  controller  has finished rolling back vlan
+
+    vlan: rolled back to factory, because router 3 reverted
+    routers 1 to 4 run factory
+
+    """
+  with_tool(() => {
+    expect run_command("run vlan --retries 5 --window 15s --rollback {perfect_network}")
+      == CommandResult { exit_code: 1, stdout }
+  })
+}
+
+test "a controller that's down at the close holds the rollout as it restarts" with scenarios {
+  stdout = """
+       0.000s  operator    starts rolling out vlan
+       0.046s  router 1    starts trial 1 of vlan
+       1.216s  router 1    keeps vlan, as trial 1 is confirmed
+       1.286s  controller  hears that router 1 kept the change
+       2.311s  router 2    starts trial 2 of vlan
+       2.661s  router 2    keeps vlan, as trial 2 is confirmed
+       2.788s  controller  hears that router 2 kept the change
+       2.821s  router 3    crashes
+       7.517s  router 3    restarts
+       7.928s  router 3    starts trial 3 of vlan
+       8.099s  controller  crashes
+      17.928s  router 3    reverts to factory, as trial 3 wasn't confirmed
+      32.636s  controller  restarts
+      32.636s  controller  HOLDS the rollout: its window closed at router 3
+
+    vlan: held, because its window closed at router 3
+    routers 1 to 2 run vlan
+    router 3 runs factory
+
+    """
+  with_tool(() => {
+    expect run_command("run vlan --routers 3 --crash 25 --seed 4 --window 20s")
+      == CommandResult { exit_code: 1, stdout }
+  })
+}
+
+test "a rollback restores the router that kept the change as the window closed" with scenarios {
+  arguments = "run dns -q --routers 1 --window 5ms {perfect_network}"
+  reason = "because its window closed at router 1"
+  with_tool(() => {
+    expect run_command(arguments)
+      == CommandResult { exit_code: 1, stdout: "dns: held, {reason}\nrouter 1 runs dns\n" }
+    expect run_command("{arguments} --rollback") == CommandResult {
+      exit_code: 1,
+      stdout: "dns: rolled back to factory, {reason}\nrouter 1 runs factory\n",
+    }
+  })
+}
+
+test "a window is from 1ms to 1000h" with scenarios {
+  command = each("run", "sweep")
+  with_tool(() => {
+    for window in ["1ms", "1000h"] {
+      expect run_command("{command} dns --window {window}").stderr == ""
+    }
+
+    for window in ["0s", "999us", "1000h1ms", "-1s", "5", "soon"] {
+      refusal = run_command("{command} dns --window={window}")
+      expect refusal.exit_code == 2 and refusal.stdout == "" and refusal.stderr.contains("--window")
+    }
+  })
+}
+
 // No command line breaks a rule, so this uses a fleet with no routers, which never finishes.
 test "run and sweep both fail if a rule is broken" {
   broken = Rollout { command: :configs, crash: 0, seed: 7 }.scenario([:dns])
@@ -376,6 +560,7 @@ test "a wrong command line is refused" with scenarios {
     "run dns --loss 101",
     "run dns --limit 9ms",
     "run dns --delay 0s",
+    "run dns --window 0s",
     "sweep dns --runs 0",
     "sweep dns --runs 2 --seed 9223372036854775807",
     "run dns --retries=-1",
