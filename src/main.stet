@@ -112,7 +112,8 @@ fn sweep(take scenario: Scenario, options: Sweep) -> u8 {
     tally.add_run(scenario)
   }
 
-  io.write_stdout(tally.report(shows_rollbacks: scenario.rolls_back))
+  shows_windows = scenario.settings.window is not none
+  io.write_stdout(tally.report(shows_rollbacks: scenario.rolls_back, shows_windows: shows_windows))
   0
 }
 

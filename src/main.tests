@@ -520,6 +520,38 @@ test "sweep counts a rollback as left held once, however often it was retried" w
   })
 }
 
+test "sweep counts a hold as a window closed in a row of its own" with scenarios {
+  stdout = """
+    No rule was broken in 10 runs.
+
+     0  rollouts finished
+     0  holds after a revert
+     0  holds on an unknown outcome
+    10  holds as a window closed
+    10  trials kept
+    10  trials reverted
+     0  confirmations that came after the revert
+     0  router crashes
+     0  controller crashes
+    80  messages sent
+
+    """
+  with_tool(() => {
+    expect run_command("sweep dns --routers 2 --runs 10 --window 8ms {perfect_network}")
+      == CommandResult { stdout }
+  })
+}
+
+test "sweep shows the window's row before the rollbacks', even if no window closed" with scenarios {
+  with_tool(() => {
+    lines = run_command("sweep dns --runs 10 --loss 100 --window 1h --rollback").stdout
+      .lines()
+      .map(line => copy line.trim())
+    expect lines[4..7]
+      == ["20  holds on an unknown outcome", "0  holds as a window closed", "0  rollbacks finished"]
+  })
+}
+
 test "sweep tries each seed from --seed up, once" with scenarios {
   var tally = Tally()
   for seed in 5..=7 {

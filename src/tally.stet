@@ -8,6 +8,7 @@ pub table Count     | label: Str {
   finished          | "rollouts finished"
   held_reverted     | "holds after a revert"
   held_unknown      | "holds on an unknown outcome"
+  held_closed       | "holds as a window closed"
   rollback_finished | "rollbacks finished"
   rollback_held     | "rollbacks left held"
   kept              | "trials kept"
@@ -27,6 +28,7 @@ fn counted_as(event: Event, reverted_trials: Set<Int>) -> Count? {
     :rollout_finished(_) => :finished
     :held(_, :reverted) | :rollback_held(_, :reverted) => :held_reverted
     :held(_, :unknown) | :rollback_held(_, :unknown) => :held_unknown
+    :held(_, :window_closed) => :held_closed
     :rollback_finished(_) => :rollback_finished
     :trial_kept(_, _, _) => :kept
     :trial_reverted(_, _, _) => :reverted
@@ -52,10 +54,11 @@ pub fn Tally.add_run(edit self, scenario: Scenario) {
   @runs += 1
 }
 
-pub fn Tally.report(self, shows_rollbacks: Bool = false) -> Text {
+pub fn Tally.report(self, shows_rollbacks: Bool = false, shows_windows: Bool = false) -> Text {
   var rows = List<List<Text>>()
   for count in Count.all {
     if count is :rollback_finished | :rollback_held and not shows_rollbacks { continue }
+    if count == :held_closed and not shows_windows { continue }
     rows.push([(@counts.get(count) else 0).with_commas(), count.label])
   }
 

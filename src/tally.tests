@@ -1,16 +1,17 @@
-import ./controller { Settings }
+import ./controller { Settings, Window }
 import ./network { Network }
 import ./messages
 
 test "rough runs reach every case that's counted, and break no rule" {
   var tally = Tally()
   rolls_back = each(false, true)
+  window: Window? = each(none, some(60s))
   for seed in 0..200 {
     tally.add_run(Scenario {
       configs: [:dns, :gateway, :ntp, :firewall, :vlan, :shutdown],
       retries: 1,
       rolls_back,
-      settings: Settings { routers: 3, limit: 10s },
+      settings: Settings { routers: 3, limit: 10s, window },
       network: Network { loss: 30, repeat: 30, straggle: 30, delay: 500ms },
       crash: 30,
       seed,
@@ -18,7 +19,8 @@ test "rough runs reach every case that's counted, and break no rule" {
   }
 
   for count in Count.all {
-    if count is :rollback_finished | :rollback_held and not rolls_back {
+    if (count is :rollback_finished | :rollback_held and not rolls_back)
+        or (count == :held_closed and window is none) {
       expect not tally.counts.has(count)
     } else {
       expect tally.counts.get(count) is some(times) and times >= 20
