@@ -23,12 +23,20 @@ exits 1 run dns --quiet --routers 1000000 --retries 4 --rollback --seed 6
 printed "dns: rolled back to factory, because router 574455 reverted"
 printed "routers 1 to 1000000 run factory"
 
+exits 1 run dns --quiet --routers 1000000 --retries 100 --window 1000h --rollback
+printed "dns: rolled back to factory, because its window closed at router 764380"
+printed "routers 1 to 1000000 run factory"
+
 exits 0 sweep dns vlan gateway ntp firewall shutdown --runs 10000 --retries 2 \
   --loss 30 --repeat 40 --straggle 30 --crash 50
 printed "No rule was broken in 10,000 runs."
 
 exits 0 sweep dns vlan gateway ntp firewall shutdown --runs 10000 --retries 2 --rollback \
   --loss 30 --repeat 40 --straggle 30 --crash 50
+printed "No rule was broken in 10,000 runs."
+
+exits 0 sweep dns vlan gateway ntp firewall shutdown --runs 10000 --retries 2 --rollback \
+  --window 45s --loss 30 --repeat 40 --straggle 30 --crash 50
 printed "No rule was broken in 10,000 runs."
 
 # The longest timers, with every fault that still lets messages through.
