@@ -13,6 +13,8 @@ pub data Network {
 
 // Returns how long each copy of a message takes to arrive. A lost message has no copies.
 pub fn Network.delays(self, edit rng: Rng, straggler_delay: Duration) -> List<Duration> {
+  claim every delay in result { delay >= 0s }
+
   if happens(edit rng, @loss) { return [] }
   copies = if happens(edit rng, @repeat) { 2 } else { 1 }
 

@@ -56,6 +56,9 @@ pub type Simulation {
   // The operator is called once each time that the controller stops, and never interrupts it.
   claim operator_calls(@agenda.items()) <= if @fleet.controller.is_rolling() { 0 } else { 1 }
 
+  // Nothing on the agenda is overdue, so only a window's close can be.
+  claim every planned in @agenda.items() { planned.at >= @now }
+
   // The agenda stays in order, and only a step takes anything off it.
   claim every method {
     if is_heap(old @agenda.items(), is_sooner) { is_heap(@agenda.items(), is_sooner) }
@@ -144,6 +147,8 @@ fn Simulation.step(edit self) -> Bool {
   claim @has_its_timers()
   claim if not result { is_at_rest(@fleet) }
 
+  claim @now >= old @now
+
   // The clock never passes the deadline of a trial that's running on a router that's up.
   claim every index, node in old @fleet.routers {
     if node.trial is some(trial) and not (old @down).has(:router(index)) { @now <= trial.deadline }
@@ -194,7 +199,7 @@ fn Simulation.step(edit self) -> Bool {
 }
 
 fn Simulation.plan(edit self, delay: Duration, action: Action) {
-  proved require if action == :operator { @is_idle() }
+  proved require delay >= 0s and if action == :operator { @is_idle() }
   claim @agenda.items().has(Planned { at: @now + delay, order: old @planned_count, action })
 
   @agenda.push(Planned { at: @now + delay, order: @planned_count, action }, is_sooner)
@@ -322,6 +327,10 @@ fn Simulation.deliver_request(edit self, message: Size) {
 
 // Notes how a router has changed, and sets its timer if it has begun a trial.
 fn Simulation.watch_router(edit self, index: Size, before: Router) {
+  proved require if @fleet.routers[index].trial is some(trial) and before.trial != trial {
+    trial.deadline >= @now
+  }
+
   claim if @fleet.routers[index].trial is some(trial) and before.trial != trial {
     has_timer(@agenda.items(), index, @now + (trial.deadline - @now))
   }
