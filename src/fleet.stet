@@ -79,6 +79,19 @@ pub type Fleet {
     }
   }
 
+  // Neither a retry, a crash nor anything else moves the close of a rollout's window, and a
+  // rollback has none.
+  claim every method except [start, roll_back] {
+    @controller.saved.closes_at == old @controller.saved.closes_at
+  }
+  claim (@controller.saved.closes_at is not none)
+    == (@controller.settings.window is not none
+      and @controller.saved.trial > 0
+      and @controller.saved.phase == :rollout)
+
+  // Only the controller's timer sends a request.
+  claim every method except [tick_controller] { @requests == old @requests }
+
   // What happens at the controller leaves the routers alone, and the other way around.
   claim every method except [tick_router, deliver_request, restart_router] {
     @routers == old @routers
@@ -111,7 +124,9 @@ pub type Fleet {
   }
   claim if @controller.saved.phase == :rolled_back { @controller.saved.hold is none }
   claim @controller.saved.trial > 0 or @controller.is_finished()
-  claim if @controller.saved.hold == :unknown { @controller.saved.was_unknown }
+  claim if @controller.saved.hold is some(:unknown | :window_closed) {
+    @controller.saved.was_unknown
+  }
   claim every request in @requests {
     if @is_tidy { is_expected(request, @routers, @controller.saved) }
   }
@@ -232,6 +247,11 @@ pub fn Fleet.roll_back(edit self, now: Duration) {
 // Returns the index in `requests` of what the controller sent, if it sent anything.
 pub fn Fleet.tick_controller(edit self, now: Duration) -> Size? {
   claim Controller.tick(now: now) called
+
+  // Once the window has closed it sends nothing, however late its timer is.
+  claim if old @controller.saved.closes_at is some(close) and now >= close {
+    result is none and @requests == old @requests
+  }
 
   @requests.push(try @controller.tick(now))
   @requests.size - 1

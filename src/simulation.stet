@@ -56,7 +56,7 @@ pub type Simulation {
   // The operator is called once each time that the controller stops, and never interrupts it.
   claim operator_calls(@agenda.items()) <= if @fleet.controller.is_rolling() { 0 } else { 1 }
 
-  // Nothing on the agenda is overdue, so only a window's close can be.
+  // Nothing on the agenda is overdue, so the clock never has to go back.
   claim every planned in @agenda.items() { planned.at >= @now }
 
   // The agenda stays in order, and only a step takes anything off it.
@@ -175,6 +175,25 @@ fn Simulation.step(edit self) -> Bool {
       @fleet.routers.get(index)
         == if @down.has(:router(index)) { node } else { Router.boot(node.saved) }
     }
+  }
+
+  // Once a rollout's window has closed, nothing more is sent for it and it isn't retried.
+  spec rollout = was.controller.saved
+  claim if rollout.closes_at is some(close) and @now >= close {
+    @fleet.requests == was.requests and Fleet.retry never called
+  }
+
+  // If the rollout is under way and the controller is up, the clock doesn't run past the close, and
+  // the hold is the first thing to happen once that has come.
+  claim if rollout.closes_at is some(close)
+      and was.controller.is_rolling()
+      and not old @down.has(:controller) {
+    @now <= max(close, old @now)
+      and if @now >= close {
+        @fleet.controller.saved
+            == controller.Saved { ..rollout, hold: :window_closed, was_unknown: true }
+          and @fleet.routers == was.routers
+      }
   }
 
   wake_at = if @down.has(:controller) { none } else { @fleet.controller.wake_at() }
@@ -398,6 +417,11 @@ fn Simulation.start_rollback(edit self) {
 
 fn Simulation.start_next_rollout(edit self) {
   proved require @is_idle() and if @scenario.rolls_back { @fleet.controller.is_finished() }
+
+  // Its window opens at this moment.
+  claim if @outcomes.size < @scenario.configs.size and @scenario.settings.window is some(window) {
+    @fleet.controller.saved.closes_at == @now + window
+  }
 
   config = @scenario.configs.get(@outcomes.size) else return
   @retries_used = 0
