@@ -34,6 +34,7 @@ More to try:
     tmp/main run dns gateway --messages   # two rollouts, one after the other, with every message
     tmp/main run dns --loss 60 --retries 5
     tmp/main run dns vlan ntp --retries 3 --rollback   # take a change off again if it gets stuck
+    tmp/main run dns --routers 200 --retries 3 --window 10m   # stop when the window closes
     tmp/main sweep dns vlan --runs 10000 --straggle 40 --crash 50   # many seeds, with totals
     tmp/main --help
 
@@ -41,6 +42,11 @@ When a rollout is held and no retries are left, the operator abandons it, which 
 half changed. With `--rollback`, for `run` or `sweep`, they take the change off again: each router
 that may have it gets an ordinary trial of the last configuration that finished, down to router 1.
 If that's held too, with no retries left, they stop and start no later configuration.
+
+With `--window TIME`, from 1ms to 1000h, each rollout has that long from its start. If it's under way
+when its window closes, the controller holds it at once, or as soon as it restarts if it's down, and
+the operator retries it no more. A message that's already on its way can still start or confirm a
+trial afterwards. A rollback has no window.
 
 The same options and seed always give the same run. The exit code is 2 for a wrong command line, 3
 if output was lost, and 4 if a rule was broken, which would be a bug. Otherwise it's 5 if `run` left
@@ -63,8 +69,9 @@ crashes boots on its confirmed configuration. A controller that crashes asks abo
 again.
 
 A rollback is made of the same messages, so the routers can't tell it from a rollout. It includes
-the held router if an outcome there was ever unknown in this rollout. A later "reverted" doesn't
-clear that router, since it may have kept the change unheard and then reverted to it.
+the held router if an outcome there was ever unknown in this rollout, as it is when the window closes
+on a trial. A later "reverted" doesn't clear that router, since it may have kept the change unheard
+and then reverted to it.
 
 The nodes' rules are in src/router.stet and src/controller.stet. src/fleet.stet joins them,
 src/simulation.stet chooses what happens next, and src/audit.stet watches. NOTES.md has the rules
@@ -91,9 +98,13 @@ and that nobody forges or alters a message.
   fires, a report still counts.
 - A held rollout sends nothing, and no report, timer or crash releases it. What it sent earlier may
   still arrive, and start or confirm a trial.
+- A window closes its length after the rollout starts, and no retry, report or crash moves that.
+  From then on the controller sends nothing for that rollout, however late its timer is. That timer
+  holds the rollout if it's under way, and leaves a held or finished one as it is. A rollback has no
+  window.
 - A rollback offers the configuration of the last rollout that finished, and moves on and is held by
   those same rules, going down. It begins at the held router exactly if one of the rollout's trials
-  there was held as unknown, and otherwise at the one before.
+  there was held as unknown or as the window closed, and otherwise at the one before.
 - Every router that a rollback has passed has that earlier configuration and no trial. Once it has
   finished, that's true of every router until the next rollout starts. From then on a router only
   runs the latest rollout's configuration or the last finished one, so the abandoned change can't
@@ -102,7 +113,11 @@ and that nobody forges or alters a message.
 
 **The simulation.** These hold for every scenario and seed.
 
-- The clock never passes a trial's deadline while the trial is running and its router is up.
+- The clock never goes back, and never passes a trial's deadline while the trial is running and its
+  router is up.
+- A rollout that's under way when its window closes is held at that moment, before anything else
+  that's due then, or else as soon as the controller restarts. Nothing is sent for it after the
+  close, and the operator doesn't retry it.
 - A node that's down doesn't change, so neither a message, a timer nor the operator acts on it. It
   comes back with only what it had saved.
 - A run can't end with a trial still running, or with a rollout or rollback that's under way. That
@@ -121,12 +136,13 @@ and that nobody forges or alters a message.
 Nothing is proved about panics, or about running out of memory.
 
 ## What's only checked or tested
-- **Checked on every run:** the audit checks the six rules in NOTES.md again, from the events, for
+- **Checked on every run:** the audit checks rules 1 to 7 in NOTES.md again, from the events, for
   rollouts and rollbacks. It checks that an unknown outcome ends in a hold, but not how soon.
 - **Tested:** that the audit's checks notice each kind of breach, and that the events tell what the
   nodes really did.
 - **Tested, on generated and stormy runs:** that the simulation fires the controller's timer on
-  time, when the operator acts and how often they retry, how long a node is down, and that
-  `--rollback` changes nothing before the first rollback.
+  time, when the operator acts and how often they retry, how long a node is down, that
+  `--rollback` changes nothing before the first rollback, and that `--window` changes nothing until
+  a close stops a rollout or prevents a retry.
 - **Tested:** that harmless changes and rollbacks do get through, that each of the network's faults
   and each kind of crash really happens, the command line and what's printed.
