@@ -43,10 +43,10 @@ half changed. With `--rollback`, for `run` or `sweep`, they take the change off 
 that may have it gets an ordinary trial of the last configuration that finished, down to router 1.
 If that's held too, with no retries left, they stop and start no later configuration.
 
-With `--window TIME`, from 1ms to 1000h, each rollout has that long from its start. If it's under way
-when its window closes, the controller holds it at once, or as soon as it restarts if it's down, and
-the operator retries it no more. A message that's already on its way can still start or confirm a
-trial afterwards. A rollback has no window.
+With `--window TIME`, from 1ms to 1000h, each rollout has that long from its start. If it's under
+way when its window closes, the controller holds it at once, or as soon as it restarts if it's down,
+and the operator retries it no more. A message that's already on its way can still start or confirm
+a trial afterwards. A rollback has no window.
 
 The same options and seed always give the same run. The exit code is 2 for a wrong command line, 3
 if output was lost, and 4 if a rule was broken, which would be a bug. Otherwise it's 5 if `run` left
