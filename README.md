@@ -80,50 +80,57 @@ that must always hold, and the choices that the spec left open.
 ## What's proved
 **The nodes' rules.** These hold for any number of routers, and any order of lost, late and repeated
 messages, timers and crashes. They take for granted that a node's save is all or nothing and lasts,
-and that nobody forges or alters a message.
+that the controller's clock runs on through a crash, and that nobody forges or alters a message.
 
+Trials:
 - No router ever keeps a configuration that cuts its link, in either direction. Which ones do that
   is a table, which is only tested.
 - A trial's deadline is one limit after its router begins it. The router is on its last confirmed
   configuration when it boots, and when its timer fires at or after that deadline.
-- A router's confirmed configuration changes only on a confirmation that names the running trial
-  and comes before its deadline. Such a confirmation always keeps the trial, if the router hears it.
+- A router keeps a trial exactly when it hears a confirmation that names that trial, while it's
+  running and before its deadline. Nothing else changes its confirmed configuration.
 - No message extends a trial or restarts one that has ended, and none but its own confirmation ends
   one early. A router answers only about its newest trial, and truthfully.
+
+Rollouts:
 - A rollout that's under way moves on exactly when the current router reports the current trial as
-  kept, and every router that the controller counts as done is running the change.
-- A rollout that's under way is held when that router reports a revert, or when the controller's
-  timer fires three limits or more after it first offered the trial or last restarted. Nothing that
-  it hears about the trial changes that time, and it never sets its timer for later. Until the timer
-  fires, a report still counts.
-- A held rollout sends nothing, and no report, timer or crash releases it. What it sent earlier may
-  still arrive, and start or confirm a trial.
+  kept. Every router that the controller counts as done is running the change.
+- It's held if that router reports a revert. It's also held if the controller's timer finds no
+  outcome after three limits, counted from the trial's first offer or the controller's last restart.
+- Only the operator ends a hold, and until then the controller sends nothing.
 - A window closes its length after the rollout starts, and no retry, report or crash moves that.
-  From then on the controller sends nothing for that rollout, however late its timer is. That timer
-  holds the rollout if it's under way, and leaves a held or finished one as it is. A rollback has no
-  window.
-- A rollback offers the configuration of the last rollout that finished, and moves on and is held by
-  those same rules, going down. It begins at the held router exactly if one of the rollout's trials
-  there was held as unknown or as the window closed, and otherwise at the one before.
-- Every router that a rollback has passed has that earlier configuration and no trial. Once it has
-  finished, that's true of every router until the next rollout starts. From then on a router only
-  runs the latest rollout's configuration or the last finished one, so the abandoned change can't
-  come back, even as a trial, unless it's one of those. All this is for a fleet in which no rollout
-  was abandoned without a finished rollback.
+  From then on the controller sends nothing for that rollout. Its timer holds the rollout if it's
+  under way, and leaves a held or finished one as it is.
+
+**A hold or a close stops only the controller.** What it sent earlier can still arrive, and start or
+confirm a trial. So a router can be cut off for one limit, or keep the change, after the window has
+closed.
+
+Rollbacks:
+- A rollback offers the earlier configuration, which is that of the last rollout that finished. It
+  goes down the routers, moves on and is held as a rollout is, and has no window.
+- It begins at the held router if one of the rollout's trials there was held as unknown or as the
+  window closed. Otherwise it begins at the router before.
+- Each router that it has passed is back on the earlier configuration, with no trial. Once it has
+  finished, that's true of every router until the next rollout starts.
+- The change can't come back after that, even as a trial, unless it's rolled out again or is the
+  same as the earlier configuration.
+
+Those last two need every earlier rollout to have been finished or rolled back. That's proved of
+every run with `--rollback`.
 
 **The simulation.** These hold for every scenario and seed.
 
 - The clock never goes back, and never passes a trial's deadline while the trial is running and its
   router is up.
 - A rollout that's under way when its window closes is held at that moment, before anything else
-  that's due then, or else as soon as the controller restarts. Nothing is sent for it after the
-  close, and the operator doesn't retry it.
-- A node that's down doesn't change, so neither a message, a timer nor the operator acts on it. It
-  comes back with only what it had saved.
+  that's due then. If the controller is down, it's held as soon as that restarts. The operator
+  doesn't retry a rollout after its close.
+- No message, timer or operator acts on a node that's down. It comes back with only what it had
+  saved.
 - A run can't end with a trial still running, or with a rollout or rollback that's under way. That
   every run does end is only tested.
-- The operator never interrupts a rollout or rollback that's under way. One who rolls back starts no
-  rollout until the last is finished or rolled back, so what's proved of rollbacks applies to them.
+- The operator never interrupts a rollout or rollback that's under way.
 
 **The command.** These are about the code that main returns, which a closed pipe overrides.
 
