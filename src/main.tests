@@ -96,6 +96,42 @@ test "run exits with 1 if any rollout was left held, wherever it comes" with sce
   })
 }
 
+test "a retry is a new trial on the same router" with scenarios {
+  stdout = """
+       0.000s  operator    starts rolling out firewall
+       0.001s  router 1    starts trial 1 of firewall
+      10.001s  router 1    reverts to factory, as trial 1 wasn't confirmed
+      10.004s  controller  HOLDS the rollout: router 1 reverted
+      20.004s  operator    releases the hold, to try router 1 again
+      20.005s  router 1    starts trial 2 of firewall
+      30.005s  router 1    reverts to factory, as trial 2 wasn't confirmed
+      30.008s  controller  HOLDS the rollout: router 1 reverted
+
+    firewall: held, because router 1 reverted
+    routers 1 to 2 run factory
+
+    """
+  with_tool(() => {
+    expect run_command("run firewall --routers 2 --retries 1 {perfect_network}")
+      == CommandResult { exit_code: 1, stdout }
+  })
+}
+
+test "an abandoned rollout stays on the routers that kept it" with scenarios {
+  stdout = """
+    ntp: finished on 5 routers
+    vlan: held, because router 3 reverted
+    gateway: held, because router 1 reverted
+    routers 1 to 2 run vlan
+    routers 3 to 5 run ntp
+
+    """
+  with_tool(() => {
+    expect run_command("run ntp vlan gateway --routers 5 -q {perfect_network}")
+      == CommandResult { exit_code: 1, stdout }
+  })
+}
+
 test "a hold that a retry got past doesn't count against the run" with scenarios {
   with_tool(() => {
     ran = run_command("run dns --loss 70 --retries 100")
@@ -405,6 +441,105 @@ test "a rollback restores the router that kept the change as the window closed" 
   })
 }
 
+test "a rollback begins at the router whose confirmation arrived at the close" with scenarios {
+  stdout = """
+       0.000s  operator    starts rolling out dns
+       0.001s  router 1    starts trial 1 of dns
+       0.005s  controller  HOLDS the rollout: its window closed at router 1
+       0.005s  router 1    keeps dns, as trial 1 is confirmed
+      10.005s  operator    starts rolling back dns to factory
+      10.006s  router 1    starts trial 2 of factory
+      10.010s  router 1    keeps factory, as trial 2 is confirmed
+      10.011s  controller  hears that router 1 is back on factory
+      10.011s  controller  has finished rolling back dns
+
+    dns: rolled back to factory, because its window closed at router 1
+    routers 1 to 2 run factory
+
+    """
+  with_tool(() => {
+    expect run_command("run dns --routers 2 --window 5ms --rollback {perfect_network}")
+      == CommandResult { exit_code: 1, stdout }
+  })
+}
+
+test "a rollback that follows a close can be left held at an earlier router" with scenarios {
+  stdout = """
+       0.000s  operator    starts rolling out dns
+       0.138s  router 1    starts trial 1 of dns
+       0.536s  router 1    keeps dns, as trial 1 is confirmed
+       0.661s  controller  hears that router 1 kept the change
+       0.747s  router 2    starts trial 2 of dns
+       2.000s  controller  HOLDS the rollout: its window closed at router 2
+       2.018s  router 2    keeps dns, as trial 2 is confirmed
+      12.000s  operator    starts rolling back dns to factory
+      12.130s  router 2    starts trial 3 of factory
+      12.530s  router 2    keeps factory, as trial 3 is confirmed
+      12.649s  controller  hears that router 2 is back on factory
+      12.747s  router 1    starts trial 4 of factory
+      13.425s  controller  crashes
+      22.747s  router 1    reverts to dns, as trial 4 wasn't confirmed
+      59.361s  controller  restarts
+      59.727s  controller  HOLDS the rollback: router 1 reverted
+
+    dns: held, because its window closed at router 2; rollback held, because router 1 reverted
+    router 1 runs dns
+    routers 2 to 3 run factory
+
+    """
+  with_tool(() => {
+    expect run_command("run dns --routers 3 --window 2s --rollback --seed 2")
+      == CommandResult { exit_code: 5, stdout }
+  })
+}
+
+test "late offers can cut a router off more than once after the close" with scenarios {
+  stdout = """
+       0.000s  operator    starts rolling out shutdown
+       0.169s  router 1    crashes
+      30.000s  controller  HOLDS the rollout: the outcome at router 1 is unknown
+      40.000s  operator    releases the hold, to try router 1 again
+      45.000s  controller  HOLDS the rollout: its window closed at router 1
+      59.927s  router 1    restarts
+      62.492s  router 1    starts trial 1 of shutdown
+      72.492s  router 1    reverts to factory, as trial 1 wasn't confirmed
+      88.861s  router 1    starts trial 2 of shutdown
+      98.861s  router 1    reverts to factory, as trial 2 wasn't confirmed
+
+    shutdown: held, because its window closed at router 1
+    routers 1 to 4 run factory
+
+    """
+  with_tool(() => {
+    expect run_command("run shutdown --retries 3 --window 45s --loss 60 --straggle 60 --seed 245")
+      == CommandResult { exit_code: 1, stdout }
+  })
+}
+
+test "a late offer can cut a router off during the rollback" with scenarios {
+  stdout = """
+       0.000s  operator    starts rolling out shutdown
+       1.000s  controller  HOLDS the rollout: its window closed at router 1
+      11.000s  operator    starts rolling back shutdown to factory
+      11.406s  controller  crashes
+      24.707s  router 1    starts trial 1 of shutdown
+      26.862s  controller  restarts
+      34.707s  router 1    reverts to factory, as trial 1 wasn't confirmed
+      35.018s  router 1    starts trial 2 of factory
+      35.460s  router 1    keeps factory, as trial 2 is confirmed
+      35.640s  controller  hears that router 1 is back on factory
+      35.640s  controller  has finished rolling back shutdown
+
+    shutdown: rolled back to factory, because its window closed at router 1
+    routers 1 to 4 run factory
+
+    """
+  with_tool(() => {
+    expect run_command("run shutdown --window 1s --rollback --straggle 40 --seed 179")
+      == CommandResult { exit_code: 1, stdout }
+  })
+}
+
 test "a window is from 1ms to 1000h" with scenarios {
   command = each("run", "sweep")
   with_tool(() => {
@@ -542,6 +677,30 @@ test "sweep counts a hold as a window closed in a row of its own" with scenarios
   })
 }
 
+test "sweep counts both the close and the rollback that follows it" with scenarios {
+  stdout = """
+    No rule was broken in 10 runs.
+
+      0  rollouts finished
+      0  holds after a revert
+      0  holds on an unknown outcome
+     10  holds as a window closed
+     10  rollbacks finished
+      0  rollbacks left held
+     30  trials kept
+     10  trials reverted
+      0  confirmations that came after the revert
+      0  router crashes
+      0  controller crashes
+    200  messages sent
+
+    """
+  with_tool(() => {
+    expect run_command("sweep dns --routers 3 --runs 10 --window 8ms --rollback {perfect_network}")
+      == CommandResult { stdout }
+  })
+}
+
 test "sweep shows the window's row before the rollbacks', even if no window closed" with scenarios {
   with_tool(() => {
     lines = run_command("sweep dns --runs 10 --loss 100 --window 1h --rollback").stdout
@@ -580,6 +739,13 @@ test "--help describes the program, or the command that it follows" with scenari
     help = run_command(arguments)
     expect help.exit_code == 0 and help.stderr == ""
     expect help.stdout.lines()[0] == usage and help.stdout.ends_with("\n  -h, --help\n")
+  })
+}
+
+test "--quiet is refused with --messages, by name" with scenarios {
+  with_tool(() => {
+    refusal = run_command("run dns --quiet --messages")
+    expect refusal.exit_code == 2 and refusal.stdout == "" and refusal.stderr.contains("--quiet")
   })
 }
 
