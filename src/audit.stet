@@ -58,8 +58,8 @@ type Audit {
   current_trial: Int? = none,
   is_rolling: Bool = false,
   is_rollback: Bool = false,
-  was_unknown: Bool = false,  // whether a hold left any outcome at the current router unknown
-  started_at: Duration = 0s,  // when the latest rollout did
+  may_have_change: Bool = false,  // whether the rollout's current router may have kept it unheard
+  started_at: Duration = 0s,      // when the latest rollout did
   last_sent_trial: Int = 0,
   last_undone_trial: Int = 0,  // the last one sent before the latest rollback finished
 }
@@ -145,7 +145,7 @@ fn Audit.observe_controller(edit self, event: Event) {
       @config = config
       @started_at = @now
       @is_rollback = false
-      @was_unknown = false
+      @may_have_change = false
       @turn_to(0)
     }
     :retried(_) => @turn_to(@current_router)
@@ -161,11 +161,11 @@ fn Audit.observe_controller(edit self, event: Event) {
     }
     :moved_on(router) => {
       @check(:moves_on, not @is_rollback and @may_leave(router))
-      @was_unknown = false
+      @may_have_change = false
       @turn_to(router + 1)
     }
     :held(_, hold) => {
-      if hold is :unknown | :window_closed { @was_unknown = true }
+      if hold is :unknown | :window_closed { @may_have_change = true }
       @is_rolling = false
     }
     :rollout_finished(_) => {
@@ -177,7 +177,7 @@ fn Audit.observe_controller(edit self, event: Event) {
       @check(:holds, not @is_rolling)
       @config = @earlier
       @is_rollback = true
-      @turn_to(if @was_unknown { @current_router } else { @current_router - 1 })
+      @turn_to(if @may_have_change { @current_router } else { @current_router - 1 })
     }
     :moved_back(router, _) => {
       @check(:moves_on, @is_rollback and @may_leave(router))

@@ -19,21 +19,25 @@ fn Settings.resend_interval(self) -> Duration { @limit / 10 }
 pub fn Settings.patience(self) -> Duration { @limit * 3 }
 
 pub type Hold = reverted | unknown | window_closed
-
-// A rollout that has finished stays in `rollout`.
-pub type Phase = rollout | rollback | rolled_back
+pub type Direction = rollout | rollback
+pub type Status = under_way | held(Hold) | finished
 
 // All that survives a crash. It's written in one piece, before the controller sends a request.
 pub data Saved {
   config: Config,   // what the latest rollout installs
   earlier: Config,  // what the last rollout to finish before it installed
-  done: Size,       // how many routers are sure to have `config`, which is the current one's index
-  trial: Int,       // the latest trial's number, or 0 before the first
-  hold: Hold?,
-  phase: Phase = :rollout,
-  was_unknown: Bool = false,    // whether a hold left any outcome at the current router unknown
+  direction: Direction = :rollout,
+  status: Status,
+  router: Size,  // the index of the current router, or of the last one that was current
+  trial: Int,    // the latest trial's number, or 0 before the first
+
+  // Whether the current router may have `config`, whatever it reports of the latest trial.
+  may_have_change: Bool = false,
   closes_at: Duration? = none,  // when the rollout's window closes; a rollback has none
 } where trial >= 0
+
+pub spec fn Saved.is_rolled_out(self) -> Bool { @direction == :rollout and @status == :finished }
+pub spec fn Saved.is_rolled_back(self) -> Bool { @direction == :rollback and @status == :finished }
 
 pub fn Saved.is_window_closed(self, now: Duration) -> Bool {
   @closes_at is some(close) and now >= close
@@ -41,7 +45,7 @@ pub fn Saved.is_window_closed(self, now: Duration) -> Bool {
 
 // What the current router is offered.
 pub fn Saved.target(self) -> Config {
-  if @phase == :rollout { @config } else { @earlier }
+  if @direction == :rollout { @config } else { @earlier }
 }
 
 pub type Stage = offering | probing | confirming
@@ -72,13 +76,7 @@ spec fn Controller.is_fresh(self, now: Duration) -> Bool {
 pub fn Controller.new(settings: Settings) -> Controller {
   claim result.settings == settings
 
-  saved = Saved {
-    config: :factory,
-    earlier: :factory,
-    done: settings.routers,
-    trial: 0,
-    hold: none,
-  }
+  saved = Saved { config: :factory, earlier: :factory, status: :finished, router: 0, trial: 0 }
 
   Controller.boot(settings, saved, 0s)
 }
@@ -97,20 +95,12 @@ pub fn Controller.boot(settings: Settings, saved: Saved, now: Duration) -> Contr
   }
 }
 
-// Whether every router has kept the change, or the change has been rolled back.
-pub spec fn Controller.is_finished(self) -> Bool {
-  @saved.done >= @settings.routers or @saved.phase == :rolled_back
-}
-
 // Whether a rollout or a rollback is under way.
 pub fn Controller.is_rolling(self) -> Bool {
   // The other claims lean on this: once either has begun, it only ever stops held or finished.
-  claim result == not (@saved.trial == 0 or @saved.hold is not none or @is_finished())
+  claim result == (@saved.status is not :held(_) | :finished)
 
-  @saved.trial > 0
-    and @saved.hold is none
-    and @saved.done < @settings.routers
-    and @saved.phase != :rolled_back
+  @saved.status == :under_way
 }
 
 // When `tick` next has something to do, or none if the rollout is finished or held. That's in the
@@ -126,7 +116,7 @@ pub fn Controller.wake_at(self) -> Duration? {
 }
 
 fn Controller.begin_trial(edit self, now: Duration) {
-  saved = Saved { ..@saved, trial: @saved.trial + 1, hold: none }
+  saved = Saved { ..@saved, trial: @saved.trial + 1, status: :under_way }
   self = Controller.boot(@settings, saved, now)
 }
 
@@ -136,75 +126,83 @@ pub fn Controller.start(edit self, config: Config, now: Duration) {
   claim @saved == Saved {
     config,
     earlier: @saved.earlier,
-    done: 0,
+    status: if @settings.routers == 0 { :finished } else { :under_way },
+    router: 0,
     trial: was.trial + 1,
-    hold: none,
     closes_at: if @settings.window is some(window) { some(now + window) } else { none },
   }
 
   claim @is_fresh(now)
 
   // Only a rollout that reached every router becomes the one to go back to.
-  claim @saved.earlier == if was.done < @settings.routers { was.earlier } else { was.config }
+  claim @saved.earlier == if was.is_rolled_out() { was.config } else { was.earlier }
 
-  earlier = if @saved.done >= @settings.routers { @saved.config } else { @saved.earlier }
+  earlier = match (@saved.direction, @saved.status) {
+    (:rollout, :finished) => @saved.config
+    else => @saved.earlier
+  }
+
   closes_at = @settings.window.map(window => now + window)
-  @saved = Saved { config, earlier, done: 0, trial: @saved.trial, hold: none, closes_at }
+  @saved = Saved { config, earlier, status: :under_way, router: 0, trial: @saved.trial, closes_at }
   @begin_trial(now)
+  if @settings.routers == 0 { @saved.status = :finished }
 }
 
 // The operator releases a hold, and the same router gets a new trial.
 pub fn Controller.retry(edit self, now: Duration) {
-  claim if old @saved.hold is not none {
-    @saved == Saved { ..old @saved, trial: old @saved.trial + 1, hold: none } and @is_fresh(now)
+  spec was = old @saved
+  claim if was.status is :held(_) {
+    @saved == Saved { ..was, status: :under_way, trial: was.trial + 1 } and @is_fresh(now)
   } else {
     self == old self
   }
 
-  if @saved.hold is not none { @begin_trial(now) }
+  if @saved.status is :held(_) { @begin_trial(now) }
 }
 
 // The operator gives up on a held rollout, and has its change taken off again.
 pub fn Controller.roll_back(edit self, now: Duration) {
   spec was = old @saved
-  spec first = if was.was_unknown { was.done } else { was.done - 1 }
-  claim if was.hold is none or was.phase != :rollout {
+  spec first = if was.may_have_change { was.router } else { was.router - 1 }
+  claim if was.status is not :held(_) or was.direction == :rollback {
     self == old self
   } else if first < 0 {
-    @saved == Saved { ..was, phase: :rolled_back, hold: none, closes_at: none }
+    @saved == Saved { ..was, direction: :rollback, status: :finished, closes_at: none }
   } else {
     @saved == Saved {
       ..was,
-      phase: :rollback,
-      done: first,
+      direction: :rollback,
+      status: :under_way,
+      router: first,
       trial: was.trial + 1,
-      hold: none,
+      may_have_change: true,
       closes_at: none,
     } and @is_fresh(now)
   }
 
-  if @saved.hold is none or @saved.phase != :rollout { return }
-  @saved.hold = none
-  @saved.phase = :rollback
+  if @saved.status is not :held(_) or @saved.direction == :rollback { return }
+  @saved.direction = :rollback
   @saved.closes_at = none
 
   // After an unknown outcome the router may have the change, even if a later trial reverted, since
   // it would have reverted to that change. Or a late offer may yet reach it.
-  if @saved.was_unknown { @begin_trial(now) } else { @move_on(now) }
+  if @saved.may_have_change { @begin_trial(now) } else { @move_on(now) }
 }
 
-// Turns to the next router, if there is one.
+// Turns to the next router, or finishes if there is none.
 fn Controller.move_on(edit self, now: Duration) {
-  @saved.was_unknown = false
-  if @saved.phase == :rollout {
-    @saved.done += 1
-    if @is_rolling() { @begin_trial(now) }
-  } else if @saved.done > 0 {
-    @saved.done -= 1
-    @begin_trial(now)
-  } else {
-    @saved.phase = :rolled_back
+  match @saved.direction {
+    :rollout if @saved.router + 1 < @settings.routers => @saved.router += 1
+    :rollback if @saved.router > 0 => @saved.router -= 1
+    else => {
+      @saved.status = :finished
+      return
+    }
   }
+
+  // A rollout turns to a router that it hasn't touched, and a rollback to one that kept the change.
+  @saved.may_have_change = @saved.direction == :rollback
+  @begin_trial(now)
 }
 
 // Returns the request that's due, if there is one.
@@ -214,17 +212,19 @@ pub fn Controller.tick(edit self, now: Duration) -> Request? {
   // Silence never moves the rollout on, and too much of it holds the rollout. So does the window's
   // close, which comes first.
   claim if (old self).is_rolling() and is_closed {
-    @saved == Saved { ..old @saved, hold: :window_closed, was_unknown: true }
+    @saved == Saved { ..old @saved, status: :held(:window_closed), may_have_change: true }
   } else if (old self).is_rolling() and now >= old @give_up_at {
-    @saved == Saved { ..old @saved, hold: :unknown, was_unknown: true }
+    @saved == Saved { ..old @saved, status: :held(:unknown), may_have_change: true }
   } else {
     @saved == old @saved
   }
 
   // Only the current router is sent anything, and a held rollout stays as it is and sends nothing.
-  claim if old @saved.hold is not none { @saved == old @saved }
+  claim if old @saved.status is :held(_) { @saved == old @saved }
   claim if result is some(request) {
-    @saved.hold is none and request.router == @saved.done and request.trial == @saved.trial
+    @saved.status == :under_way
+      and request.router == @saved.router
+      and request.trial == @saved.trial
   }
 
   // Until it gives up, it repeats its request every tenth of the limit, and offers the whole limit.
@@ -234,16 +234,16 @@ pub fn Controller.tick(edit self, now: Duration) -> Request? {
   claim @send_at == if result is none { old @send_at } else { now + @settings.limit / 10 }
   claim if result?.ask is some(:offer(config, limit)) {
     limit == @settings.limit
-      and config == if @saved.phase == :rollback { @saved.earlier } else { @saved.config }
+      and config == if @saved.direction == :rollback { @saved.earlier } else { @saved.config }
   }
 
   if not @is_rolling() { return none }
   has_closed = @saved.is_window_closed(now)
   if has_closed or now >= @give_up_at {
-    @saved.hold = if has_closed { :window_closed } else { :unknown }
+    @saved.status = :held(if has_closed { :window_closed } else { :unknown })
 
     // Either way, the router may yet keep the trial, or may have already.
-    @saved.was_unknown = true
+    @saved.may_have_change = true
     return none
   }
 
@@ -255,45 +255,34 @@ pub fn Controller.tick(edit self, now: Duration) -> Request? {
     :confirming => :confirm
   }
 
-  Request { router: @saved.done, trial: @saved.trial, ask }
+  Request { router: @saved.router, trial: @saved.trial, ask }
 }
 
 pub fn Controller.receive(edit self, report: Report, now: Duration) {
   spec was = old @saved
-  spec counts = (old self).is_rolling() and report.router == was.done and report.trial == was.trial
+  spec counts =
+    (old self).is_rolling() and report.router == was.router and report.trial == was.trial
 
-  // It moves on exactly when the current router says that it kept the current trial. A rollout goes
-  // up, and a rollback goes down and finishes after the first router.
+  // It moves on exactly when the current router says that it kept the current trial, and holds when
+  // that router reverted. A rollout goes up, and a rollback goes down. Only moving on to another
+  // router begins a new trial, or forgets that the router may have the change.
   spec moves = counts and report.answer == :kept
-  spec is_last_back = was.phase == :rollback and was.done == 0
-  claim @saved.done
-    == if not moves or is_last_back {
-      was.done
-    } else if was.phase == :rollout {
-      was.done + 1
-    } else {
-      was.done - 1
-    }
-
-  claim @saved.phase == if moves and is_last_back { Phase.rolled_back } else { was.phase }
-
-  // An unknown outcome is remembered until then, whatever else is heard.
-  claim @saved.was_unknown == (was.was_unknown and not moves)
+  spec is_rollback = was.direction == :rollback
+  spec next = if is_rollback { was.router - 1 } else { was.router + 1 }
+  spec has_next = if is_rollback { next >= 0 } else { next < old @settings.routers }
+  claim if moves and has_next {
+    @saved == Saved { ..was, router: next, trial: was.trial + 1, may_have_change: is_rollback }
+      and @is_fresh(now)
+  } else if moves {
+    @saved == Saved { ..was, status: :finished }
+  } else if counts and report.answer == :reverted {
+    @saved == Saved { ..was, status: :held(:reverted) }
+  } else {
+    @saved == was
+  }
 
   // No report moves or releases a held rollout.
-  claim if was.hold is not none { @saved == was }
-
-  // It holds when that router reverted.
-  claim @saved.hold
-    == if counts and report.answer == :reverted { some(Hold.reverted) } else { was.hold }
-
-  // Only moving on to another router begins a new trial, which is of the same configuration.
-  claim @saved.config == was.config and @saved.earlier == was.earlier
-  claim if @saved.done != was.done and @saved.done < @settings.routers {
-    @saved.trial == was.trial + 1 and @is_fresh(now)
-  } else {
-    @saved.trial == was.trial
-  }
+  claim if was.status is :held(_) { @saved == was }
 
   // Any other report changes nothing at all, unless it's the answer that the stage is waiting for.
   claim if counts and report.answer == :started and old @stage == :offering {
@@ -304,12 +293,12 @@ pub fn Controller.receive(edit self, report: Report, now: Duration) {
     self == old self
   }
 
-  if not @is_rolling() or report.router != @saved.done or report.trial != @saved.trial { return }
+  if not @is_rolling() or report.router != @saved.router or report.trial != @saved.trial { return }
 
   match report.answer {
     :started => if @stage == :offering { @enter(:probing, now) }
     :reachable => if @stage == :probing { @enter(:confirming, now) }
-    :reverted => @saved.hold = :reverted
+    :reverted => @saved.status = :held(:reverted)
     :kept => @move_on(now)
   }
 }

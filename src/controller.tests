@@ -19,6 +19,10 @@ fn Controller.hear(edit self, router: Size, trial: TrialId, answer: Answer) -> R
   @tick(1ms)
 }
 
+fn Controller.has_finished(self, direction: Direction) -> Bool {
+  @saved.direction == direction and @saved.status == :finished
+}
+
 test "each router in turn is offered a trial, probed and confirmed" {
   var controller = rolling()
   expect controller.hear(0, 1, :started) == Request { router: 0, trial: 1, ask: :probe }
@@ -27,7 +31,7 @@ test "each router in turn is offered a trial, probed and confirmed" {
   expect controller.hear(1, 2, :started)?.ask == :probe
   expect controller.hear(1, 2, :reachable)?.ask == :confirm
   expect controller.hear(1, 2, :kept) is none
-  expect controller.saved.done == 2 and controller.wake_at() is none
+  expect controller.has_finished(:rollout) and controller.wake_at() is none
 }
 
 test "a repeated answer doesn't stand in for the probe's" {
@@ -52,7 +56,7 @@ test "a request is repeated until patience runs out, and then the outcome is unk
   }
 
   expect controller.tick(30s) is none
-  expect controller.saved.hold == :unknown
+  expect controller.saved.status == :held(:unknown)
 }
 
 // Fires the timer whenever it's due, and returns when the controller gave up. Meanwhile `answers`
@@ -68,7 +72,7 @@ fn Controller.wait_out(edit self, answers: [Answer]) -> Duration {
     }
   }
 
-  expect @saved.hold == :unknown
+  expect @saved.status == :held(:unknown)
   now
 }
 
@@ -102,7 +106,7 @@ test "a hold outlasts late reports and a crash, until the operator retries with 
 
   controller = Controller.boot(controller.settings, controller.saved, 0s)
   expect controller.tick(0s) is none
-  expect controller.saved.hold == reason and controller.saved.done == 1
+  expect controller.saved.status == :held(reason) and controller.saved.router == 1
 
   controller.retry(0s)
   expect controller.tick(0s) == offer(1, 3)
@@ -134,12 +138,12 @@ fn offer_back(router: Size, trial: TrialId, config: Config = :factory) -> Reques
 // Holds the current trial for this reason. A window has to be an hour long.
 fn Controller.hold(edit self, reason: Hold) {
   _ = match reason {
-    :reverted => @hear(@saved.done, @saved.trial, :reverted)
+    :reverted => @hear(@saved.router, @saved.trial, :reverted)
     :unknown => @tick(1m)
     :window_closed => @tick(1h)
   }
 
-  expect @saved.hold == reason
+  expect @saved.status == :held(reason)
 }
 
 // A crash at this point mustn't change what comes next, so the test is run with and without one.
@@ -183,21 +187,22 @@ test "a rollback goes down to the first router, and can be held and retried on t
   controller.hold(each(Hold.reverted, Hold.unknown))  // A rollback has no window.
   controller.maybe_crash()
   controller.roll_back(0s)  // This is no way past a held rollback.
-  expect controller.hear(0, 4, :kept) is none and controller.saved.phase == :rollback
+  expect controller.hear(0, 4, :kept) is none
+  expect controller.saved.direction == :rollback and controller.saved.status is :held(_)
 
   controller.retry(0s)
   controller.maybe_crash()
   expect controller.tick(0s) == offer_back(0, 5)
   expect controller.hear(0, 5, :kept) is none
   controller.maybe_crash()
-  expect controller.saved.phase == :rolled_back and controller.wake_at() is none
+  expect controller.has_finished(:rollback) and controller.wake_at() is none
 }
 
 test "a rollback with no router to restore finishes at once, and uses no trial number" {
   var controller = rolling()
   controller.hold(:reverted)
   controller.roll_back(0s)
-  expect controller.saved.phase == :rolled_back and controller.wake_at() is none
+  expect controller.has_finished(:rollback) and controller.wake_at() is none
 
   controller.start(:dns, 0s)
   expect controller.tick(0s) == offer(0, 2)
@@ -229,14 +234,14 @@ test "the timer is set for the window's close, which holds the rollout at any st
   answers = [Answer.started, Answer.reachable, Answer.kept]
   for answer in answers[..each(0..=3)] { _ = controller.hear(0, 1, answer) }
   expect controller.tick(499ms) is none and controller.wake_at() == 500ms
-  expect controller.tick(500ms) is none and controller.saved.hold == :window_closed
+  expect controller.tick(500ms) is none and controller.saved.status == :held(:window_closed)
   expect controller.wake_at() is none
 }
 
 test "the close comes before a request or an unknown outcome that's due at that moment" {
   close: Window = each(1s, 30s)
   var controller = rolling(window: close)
-  expect controller.tick(close) is none and controller.saved.hold == :window_closed
+  expect controller.tick(close) is none and controller.saved.status == :held(:window_closed)
 }
 
 test "a retry, a crash or the next router doesn't move the close, and a new rollout has its own" {
@@ -245,7 +250,7 @@ test "a retry, a crash or the next router doesn't move the close, and a new roll
   controller.retry(5s)
   controller = Controller.boot(controller.settings, controller.saved, 6s)
   controller.receive(Report { router: 0, trial: 2, answer: :kept }, 7s)
-  expect controller.saved.done == 1 and controller.saved.closes_at == 1h
+  expect controller.saved.router == 1 and controller.saved.closes_at == 1h
 
   controller.start(:ntp, 8s)
   expect controller.saved.closes_at == 1h + 8s
@@ -255,7 +260,7 @@ test "a controller that was down at the close holds the rollout before it sends 
   var controller = rolling(window: 5s)
   now = each(5s, 1m)
   controller = Controller.boot(controller.settings, controller.saved, now)
-  expect controller.tick(now) is none and controller.saved.hold == :window_closed
+  expect controller.tick(now) is none and controller.saved.status == :held(:window_closed)
 }
 
 test "a rollout that's held or finished at the close stays as it is" {
@@ -276,5 +281,5 @@ test "a rollback has no window" {
   controller.hold(:window_closed)
   controller.roll_back(2h)
   expect controller.tick(2h) == offer_back(0, 2)
-  expect controller.tick(4h) is none and controller.saved.hold == :unknown
+  expect controller.tick(4h) is none and controller.saved.status == :held(:unknown)
 }

@@ -15,16 +15,17 @@ pub type Fleet {
   pub readonly reports: List<Report>,
 
   // Whether each rollout so far was finished or rolled back before the next one started.
-  pub readonly is_tidy: ProofOnly<Bool> = proof_only(true),
+  pub readonly never_abandoned: ProofOnly<Bool> = proof_only(true),
 }
-  claim @routers.size == @controller.settings.routers and @controller.saved.done <= @routers.size
+  claim @routers.size == @controller.settings.routers
 
   // No router ever keeps a configuration that cuts its link.
   claim every index, node in @routers { link(node.saved.confirmed, index) == :open }
 
-  // Every router that the controller counts as done has the change, and is running it.
+  // Every router before the current one has the change, and is running it. Once a rollout has
+  // finished, that goes for them all.
   claim every index, node in @routers {
-    if index < @controller.saved.done {
+    if index < @controller.saved.router or @controller.saved.is_rolled_out() {
       node.saved.confirmed == @controller.saved.config and node.trial is none
     }
   }
@@ -33,7 +34,7 @@ pub type Fleet {
   // Until then, the same goes for each router that it has passed, or that the rollout never
   // reached.
   claim every index, node in @routers {
-    if @is_tidy and (@controller.saved.phase == :rolled_back or index > @controller.saved.done) {
+    if @never_abandoned and counts_as_unchanged(index, @controller.saved) {
       node.saved.confirmed == @controller.saved.earlier and node.trial is none
     }
   }
@@ -41,7 +42,7 @@ pub type Fleet {
   // Nor does the change come back during a later rollout, even as a trial. A router only ever has
   // the latest rollout's configuration, or that of the last one to finish before it.
   claim every node in @routers {
-    if @is_tidy {
+    if @never_abandoned {
       is_in_use(node.saved.confirmed, @controller.saved)
         and is_in_use(node.running(), @controller.saved)
     }
@@ -51,22 +52,21 @@ pub type Fleet {
   claim every method except [start] {
     @controller.saved.config == old @controller.saved.config
       and @controller.saved.earlier == old @controller.saved.earlier
-      and @is_tidy == old @is_tidy
-      and if old @controller.saved.phase == :rolled_back {
-        @controller.saved == old @controller.saved
-      }
+      and @never_abandoned == old @never_abandoned
+      and if (old @controller.saved).is_rolled_back() { @controller.saved == old @controller.saved }
   }
 
   // A held rollout stays as it is, and sends nothing, until the operator acts.
   claim every method except [start, retry, roll_back] {
-    if old @controller.saved.hold is not none {
+    if old @controller.saved.status is :held(_) {
       @controller.saved == old @controller.saved and @requests == old @requests
     }
   }
 
   // Only a report moves a rollout on, and only a request changes what a router has saved.
   claim every method except [start, roll_back, deliver_report] {
-    @controller.saved.done == old @controller.saved.done
+    @controller.saved.router == old @controller.saved.router
+      and (@controller.saved.status == :finished) == (old @controller.saved.status == :finished)
   }
   claim every method except [deliver_request] {
     every index, node in @routers { node.saved == (old @routers)[index].saved }
@@ -87,7 +87,7 @@ pub type Fleet {
   claim (@controller.saved.closes_at is not none)
     == (@controller.settings.window is not none
       and @controller.saved.trial > 0
-      and @controller.saved.phase == :rollout)
+      and @controller.saved.direction == :rollout)
 
   // Only the controller's timer sends a request.
   claim every method except [tick_controller] { @requests == old @requests }
@@ -117,40 +117,41 @@ pub type Fleet {
   claim every request in @requests { is_safe(request, @routers, @controller.saved) }
   claim every report in @reports { is_true(report, @routers) }
   claim if @controller.is_rolling() and @controller.stage == :confirming {
-    was_probed(@routers, @controller.saved.done, @controller.saved.trial)
+    was_probed(@routers, @controller.saved.router, @controller.saved.trial)
   }
-  claim if @controller.saved.hold is not none or @controller.saved.phase != :rollout {
-    @controller.saved.done < @routers.size
-  }
-  claim if @controller.saved.phase == :rolled_back { @controller.saved.hold is none }
-  claim @controller.saved.trial > 0 or @controller.is_finished()
-  claim if @controller.saved.hold is some(:unknown | :window_closed) {
-    @controller.saved.was_unknown
+  claim @controller.saved.router < @routers.size or @controller.saved.is_rolled_out()
+  claim @controller.saved.trial > 0 or @controller.saved.status == :finished
+  claim if @controller.saved.status is :held(:unknown | :window_closed) {
+    @controller.saved.may_have_change
   }
   claim every request in @requests {
-    if @is_tidy { is_expected(request, @routers, @controller.saved) }
+    if @never_abandoned { is_expected(request, @routers, @controller.saved) }
   }
   claim every index, node in @routers {
-    if @is_tidy and index == @controller.saved.done and is_sure(@controller.saved) {
+    if @never_abandoned and index == @controller.saved.router and is_sure(@controller.saved) {
       is_accounted_for(node, @controller.saved)
     }
   }
+
+spec fn counts_as_unchanged(index: Int, rollout: controller.Saved) -> Bool {
+  if rollout.status == :finished { rollout.direction == :rollback } else { index > rollout.router }
+}
 
 spec fn is_in_use(config: Config, rollout: controller.Saved) -> Bool {
   config == rollout.config or config == rollout.earlier
 }
 
-// The controller has heard how each of this rollout's earlier trials at the current router ended.
+// A rollout is at some router, and has heard how each of its earlier trials there ended.
 spec fn is_sure(rollout: controller.Saved) -> Bool {
-  rollout.phase == :rollout and not rollout.was_unknown
+  rollout.direction == :rollout and rollout.status != :finished and not rollout.may_have_change
 }
 
 // Only the latest trial can have changed the router, and if that's held, it has reverted for good.
 spec fn is_accounted_for(node: Router, rollout: controller.Saved) -> Bool {
   is_unchanged = node.saved.confirmed == rollout.earlier
   if node.saved.newest_trial != rollout.trial {
-    is_unchanged and node.trial is none and rollout.hold is none
-  } else if rollout.hold is none {
+    is_unchanged and node.trial is none and rollout.status == :under_way
+  } else if rollout.status == :under_way {
     is_unchanged or node.saved.was_kept
   } else {
     is_unchanged and node.trial is none
@@ -163,8 +164,8 @@ spec fn is_expected(request: Request, routers: [Router], rollout: controller.Sav
   node = routers.get(request.router) else return false
   :offer(config, _) = request.ask else return true
   if request.trial <= node.saved.newest_trial { return true }
-  request.router == rollout.done
-    and rollout.phase != :rolled_back
+  request.router == rollout.router
+    and rollout.status != :finished
     and is_in_use(config, rollout)
     and (request.trial == rollout.trial or not is_sure(rollout))
 }
@@ -173,7 +174,7 @@ spec fn is_expected(request: Request, routers: [Router], rollout: controller.Sav
 // configuration that the controller wants, unless a rollback has finished since.
 spec fn agrees_with(node: Router, rollout: controller.Saved) -> Bool {
   if node.saved.newest_trial != rollout.trial { return node.saved.newest_trial < rollout.trial }
-  if rollout.phase == :rolled_back { return true }
+  if rollout.is_rolled_back() { return true }
   if node.trial is some(trial) { return trial.config == rollout.target() }
   not node.saved.was_kept or node.saved.confirmed == rollout.target()
 }
@@ -191,10 +192,9 @@ spec fn is_safe(request: Request, routers: [Router], rollout: controller.Saved) 
   node = routers.get(request.router) else return false
   match request.ask {
     :offer(config, _) => request.trial <= rollout.trial
-      and (request.trial < rollout.trial
-        or rollout.phase == :rolled_back
-        or config == rollout.target())
-      and (request.router >= rollout.done or request.trial <= node.saved.newest_trial)
+      and (request.trial < rollout.trial or rollout.is_rolled_back() or config == rollout.target())
+      and (request.trial <= node.saved.newest_trial
+        or (request.router >= rollout.router and not rollout.is_rolled_out()))
     :probe => true
     :confirm => was_probed(routers, request.router, request.trial)
   }
@@ -214,7 +214,7 @@ spec fn is_true(report: Report, routers: [Router]) -> Bool {
 
 pub fn Fleet.new(settings: Settings) -> Fleet {
   claim result.controller.settings == settings
-  claim result.is_tidy and result.controller.is_finished()
+  claim result.never_abandoned and result.controller.saved.status == :finished
 
   Fleet {
     controller: Controller.new(settings),
@@ -226,9 +226,9 @@ pub fn Fleet.new(settings: Settings) -> Fleet {
 
 pub fn Fleet.start(edit self, config: Config, now: Duration) {
   claim Controller.start(config: config, now: now) called
-  claim @is_tidy == (old @is_tidy and (old @controller).is_finished())
+  claim @never_abandoned == (old @never_abandoned and old @controller.saved.status == :finished)
 
-  @is_tidy = proof_only(@is_tidy and @controller.is_finished())
+  @never_abandoned = proof_only(@never_abandoned and @controller.saved.status == :finished)
   @controller.start(config, now)
 }
 

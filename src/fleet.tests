@@ -30,10 +30,14 @@ fn Fleet.withhold_confirmation(edit self) -> Size {
 
 fn Fleet.running(self) -> List<Config> { @routers.map(node => node.running()) }
 
+fn Fleet.has_finished(self, direction: controller.Direction) -> Bool {
+  @controller.saved.direction == direction and @controller.saved.status == :finished
+}
+
 test "a harmless change reaches every router" {
   var fleet = fleet_rolling(:dns, routers: 3)
   fleet.settle(0s)
-  expect fleet.controller.saved.done == 3
+  expect fleet.has_finished(:rollout)
   expect fleet.running() == [:dns, :dns, :dns]
 }
 
@@ -47,7 +51,7 @@ test "a link that's cut in either direction is never confirmed, and the rollout 
   fleet.tick_router(0, 10s)
   expect fleet.running() == [:factory, :factory]
   fleet.settle(10s)
-  expect fleet.controller.saved.hold == :reverted
+  expect fleet.controller.saved.status == :held(:reverted)
 }
 
 test "a straggling confirmation doesn't revive its expired trial" {
@@ -55,7 +59,7 @@ test "a straggling confirmation doesn't revive its expired trial" {
   straggler = fleet.withhold_confirmation()
   fleet.relay(straggler, 10s)
   expect fleet.running() == [:factory]
-  expect fleet.controller.saved.hold == :reverted
+  expect fleet.controller.saved.status == :held(:reverted)
 }
 
 test "a straggling confirmation doesn't approve a newer trial that cuts the link" {
@@ -74,10 +78,10 @@ test "an offer that arrives after the hold still starts its trial, which only re
   var fleet = fleet_rolling(:shutdown)
   straggler = fleet.send(0s)
   fleet.settle(30s)
-  expect fleet.controller.saved.hold == :unknown
+  expect fleet.controller.saved.status == :held(:unknown)
 
   fleet.relay(straggler, 35s)
-  expect fleet.running() == [:shutdown] and fleet.controller.saved.hold == :unknown
+  expect fleet.running() == [:shutdown] and fleet.controller.saved.status == :held(:unknown)
 
   // The next rollout has to wait for that trial's whole limit.
   fleet.start(:dns, 40s)
@@ -87,19 +91,19 @@ test "an offer that arrives after the hold still starts its trial, which only re
   fleet.tick_router(0, 45s)
   expect fleet.running() == [:factory]
   fleet.settle(45s)
-  expect fleet.running() == [:dns] and fleet.controller.saved.done == 1
+  expect fleet.running() == [:dns] and fleet.has_finished(:rollout)
 }
 
 test "a change that was kept isn't counted until the router's report arrives" {
   var fleet = fleet_rolling(:dns, routers: 2)
   _ = fleet.deliver_request(fleet.withhold_confirmation(), 0s)
   fleet.settle(30s)
-  expect fleet.controller.saved.hold == :unknown and fleet.controller.saved.done == 0
+  expect fleet.controller.saved.status == :held(:unknown) and fleet.controller.saved.router == 0
   expect fleet.running() == [:dns, :factory]
 
   fleet.retry(1m)
   fleet.settle(1m)
-  expect fleet.controller.saved.done == 2
+  expect fleet.has_finished(:rollout)
 }
 
 test "either node may crash just before or just after the confirmation arrives" {
@@ -112,9 +116,9 @@ test "either node may crash just before or just after the confirmation arrives" 
 
   fleet.settle(2s)
   if router_crashes and not has_arrived {
-    expect fleet.running() == [:factory] and fleet.controller.saved.hold == :reverted
+    expect fleet.running() == [:factory] and fleet.controller.saved.status == :held(:reverted)
   } else {
-    expect fleet.running() == [:dns] and fleet.controller.saved.done == 1
+    expect fleet.running() == [:dns] and fleet.has_finished(:rollout)
   }
 }
 
@@ -129,7 +133,7 @@ test "replaying every old message undoes nothing" {
 
 // The rollback has finished, and no crash or old message starts a trial or changes a router.
 fn Fleet.expect_restored(edit self, earlier: Config, now: Duration) {
-  expect @controller.saved.phase == :rolled_back
+  expect @has_finished(:rollback)
   if each(true, false) {
     @restart_controller(now)
     for index in 0..@routers.size { @restart_router(index) }
@@ -168,7 +172,7 @@ test "a rollback restores a router that kept the change unheard, though its retr
   fleet.retry(40s)
   _ = fleet.deliver_request(fleet.send(40s), 40s)
   fleet.settle(50s)
-  expect fleet.controller.saved.hold == :reverted and fleet.running() == [:dns]
+  expect fleet.controller.saved.status == :held(:reverted) and fleet.running() == [:dns]
 
   fleet.roll_back(1m)
   fleet.settle(1m)
@@ -209,7 +213,8 @@ test "a confirmation that's on its way at the close still keeps the trial, and i
   straggler = fleet.withhold_confirmation()
   expect fleet.tick_controller(1s) is none
   fleet.relay(straggler, 2s)
-  expect fleet.routers[0].saved.confirmed == :dns and fleet.controller.saved.hold == :window_closed
+  expect fleet.routers[0].saved.confirmed == :dns
+    and fleet.controller.saved.status == :held(:window_closed)
 
   fleet.roll_back(11s)
   fleet.settle(11s)

@@ -51,7 +51,7 @@ pub type Simulation {
 
   // An operator who rolls back never starts a rollout on top of an unfinished one, so the fleet's
   // claims about rollbacks apply to the whole run.
-  claim if @scenario.rolls_back { @fleet.is_tidy }
+  claim if @scenario.rolls_back { @fleet.never_abandoned }
 
   // The operator is called once each time that the controller stops, and never interrupts it.
   claim operator_calls(@agenda.items()) <= if @fleet.controller.is_rolling() { 0 } else { 1 }
@@ -191,7 +191,7 @@ fn Simulation.step(edit self) -> Bool {
     @now <= max(close, old @now)
       and if @now >= close {
         @fleet.controller.saved
-            == controller.Saved { ..rollout, hold: :window_closed, was_unknown: true }
+            == controller.Saved { ..rollout, status: :held(:window_closed), may_have_change: true }
           and @fleet.routers == was.routers
       }
   }
@@ -275,13 +275,13 @@ fn Simulation.watch_controller(edit self, before: controller.Saved) {
   after = @fleet.controller.saved
   if after == before { return }
 
-  if after.done != before.done or after.phase != before.phase {
+  if after.router != before.router or after.status == :finished {
     @retries_used = 0
     @note(
-      if before.phase == :rollout {
-        :moved_on(before.done)
+      if before.direction == :rollout {
+        :moved_on(before.router)
       } else {
-        :moved_back(before.done, before.earlier)
+        :moved_back(before.router, before.earlier)
       }
     )
   }
@@ -294,11 +294,11 @@ fn Simulation.call_operator(edit self) {
   proved require @is_idle()
 
   stopped = @fleet.controller.saved
-  @note(match (stopped.phase, stopped.hold) {
-    (:rollout, some(hold)) => :held(stopped.done, hold)
-    (:rollout, none) => :rollout_finished(stopped.config)
-    (_, some(hold)) => :rollback_held(stopped.done, hold)
-    (_, none) => :rollback_finished(stopped.config)
+  @note(match (stopped.direction, stopped.status) {
+    (:rollout, :held(hold)) => :held(stopped.router, hold)
+    (:rollout, _) => :rollout_finished(stopped.config)
+    (:rollback, :held(hold)) => :rollback_held(stopped.router, hold)
+    (:rollback, _) => :rollback_finished(stopped.config)
   })
 
   @plan(@scenario.settings.limit, :operator)
@@ -385,20 +385,24 @@ fn Simulation.operate(edit self) {
 
   rollout = @fleet.controller.saved
   may_retry = @retries_used < @scenario.retries and not rollout.is_window_closed(@now)
-  if rollout.hold is not none and may_retry {
+  if rollout.status is :held(_) and may_retry {
     @retries_used += 1
-    @note(:retried(rollout.done))
+    @note(:retried(rollout.router))
     @fleet.retry(@now)
     @plan_crashes()
-  } else if rollout.phase == :rollout {
-    @outcomes.push(Outcome { config: rollout.config, done: rollout.done, hold: rollout.hold })
-    if rollout.hold is not none and @scenario.rolls_back {
+  } else if rollout.direction == :rollout {
+    @outcomes.push(match rollout.status {
+      :held(hold) => Outcome { config: rollout.config, done: rollout.router, hold }
+      else => Outcome { config: rollout.config, done: @scenario.settings.routers, hold: none }
+    })
+
+    if rollout.status is :held(_) and @scenario.rolls_back {
       @start_rollback()
     } else {
       @start_next_rollout()
     }
-  } else if rollout.hold is some(hold) {
-    @outcomes[@outcomes.size - 1].rollback = :held(rollout.done, hold)
+  } else if rollout.status is :held(hold) {
+    @outcomes[@outcomes.size - 1].rollback = :held(rollout.router, hold)
   } else {
     @outcomes[@outcomes.size - 1].rollback = :finished(rollout.earlier)
     @start_next_rollout()
@@ -416,7 +420,8 @@ fn Simulation.start_rollback(edit self) {
 }
 
 fn Simulation.start_next_rollout(edit self) {
-  proved require @is_idle() and if @scenario.rolls_back { @fleet.controller.is_finished() }
+  proved require @is_idle()
+    and if @scenario.rolls_back { @fleet.controller.saved.status == :finished }
 
   // Its window opens at this moment.
   claim if @outcomes.size < @scenario.configs.size and @scenario.settings.window is some(window) {
@@ -433,7 +438,7 @@ fn Simulation.start_next_rollout(edit self) {
 // This is called as each trial begins. Crashes that were spread over the whole run would nearly all
 // hit routers that have nothing to lose. A quick trial may still be over before its crash comes.
 fn Simulation.plan_crashes(edit self) {
-  for node in [Node.controller, Node.router(@fleet.controller.saved.done)] {
+  for node in [Node.controller, Node.router(@fleet.controller.saved.router)] {
     if happens(edit @rng, @scenario.crash) {
       delay = @short_or_long(@scenario.network.delay * 3, @scenario.settings.limit)
       @plan(delay, :crash(node))
