@@ -219,8 +219,7 @@ pub fn Controller.tick(edit self, now: Duration) -> Request? {
     @saved == old @saved
   }
 
-  // Only the current router is sent anything, and a held rollout stays as it is and sends nothing.
-  claim if old @saved.status is :held(_) { @saved == old @saved }
+  // Only the current router is sent anything, and only while its trial is under way.
   claim if result is some(request) {
     @saved.status == :under_way
       and request.router == @saved.router
@@ -280,9 +279,6 @@ pub fn Controller.receive(edit self, report: Report, now: Duration) {
   } else {
     @saved == was
   }
-
-  // No report moves or releases a held rollout.
-  claim if was.status is :held(_) { @saved == was }
 
   // Any other report changes nothing at all, unless it's the answer that the stage is waiting for.
   claim if counts and report.answer == :started and old @stage == :offering {

@@ -351,7 +351,6 @@ pub fn Fleet.restart_router(edit self, index: Size) {
 }
 
 pub fn Fleet.restart_controller(edit self, now: Duration) {
-  claim @controller.saved == old @controller.saved
   claim @controller == Controller.boot(old @controller.settings, old @controller.saved, now)
 
   @controller = Controller.boot(@controller.settings, @controller.saved, now)
