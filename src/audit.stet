@@ -1,7 +1,7 @@
 // Checks a run against the rules in NOTES.md, from its events alone. It calls none of the nodes'
 // code, and it covers what their claims leave to the simulation, such as that timers fire.
 import ./configs { Config, link }
-import ./controller { Settings }
+import ./controller { Direction, Settings }
 import ./events { Entry, Event }
 import ./messages { Request }
 import ./simulation { Scenario, Simulation }
@@ -57,8 +57,8 @@ type Audit {
   current_router: Int = 0,     // -1 once a rollback has passed the first router
   current_trial: Int? = none,
   is_rolling: Bool = false,
-  is_rollback: Bool = false,
-  may_have_change: Bool = false,  // whether the rollout's current router may have kept it unheard
+  direction: Direction = :rollout,
+  may_have_change: Bool = false,  // whether the current router may have kept a trial unheard
   started_at: Duration = 0s,      // when the latest rollout did
   last_sent_trial: Int = 0,
   last_undone_trial: Int = 0,  // the last one sent before the latest rollback finished
@@ -82,13 +82,7 @@ fn Audit.just_heard(self, answer: messages.Answer) -> Bool {
 fn Audit.observe(edit self, entry: Entry) {
   @now = entry.at
   if @just_heard(:reverted) {
-    hold: Event = if @is_rollback {
-      :rollback_held(@current_router, :reverted)
-    } else {
-      :held(@current_router, :reverted)
-    }
-
-    @check(:holds, entry.event == hold)
+    @check(:holds, entry.event == :held(@direction, @current_router, :reverted))
   }
 
   @observe_routers(entry.event)
@@ -144,13 +138,19 @@ fn Audit.observe_controller(edit self, event: Event) {
       @check(:holds, not @is_rolling)
       @config = config
       @started_at = @now
-      @is_rollback = false
+      @direction = :rollout
       @may_have_change = false
       @turn_to(0)
     }
+    :rollback_started(_, _) => {
+      @check(:holds, not @is_rolling)
+      @config = @earlier
+      @direction = :rollback
+      @turn_to(if @may_have_change { @current_router } else { @current_router - 1 })
+    }
     :retried(_) => @turn_to(@current_router)
     :sent(:request(request)) => {
-      if @settings.window is some(window) and not @is_rollback {
+      if @settings.window is some(window) and @direction == :rollout {
         @check(:in_window, @now - @started_at < window)
       }
 
@@ -159,32 +159,21 @@ fn Audit.observe_controller(edit self, event: Event) {
       @current_trial = request.trial
       @last_sent_trial = request.trial
     }
-    :moved_on(router) => {
-      @check(:moves_on, not @is_rollback and @may_leave(router))
+    :moved_on(direction, router, _) => {
+      @check(:moves_on, direction == @direction and @may_leave(router))
       @may_have_change = false
-      @turn_to(router + 1)
+      @turn_to(if direction == :rollout { router + 1 } else { router - 1 })
     }
-    :held(_, hold) => {
+    :held(_, _, hold) => {
       if hold is :unknown | :window_closed { @may_have_change = true }
       @is_rolling = false
     }
-    :rollout_finished(_) => {
+    :finished(:rollout, _) => {
       @check(:moves_on, @current_router == @settings.routers)
       @earlier = @config
       @is_rolling = false
     }
-    :rollback_started(_, _) => {
-      @check(:holds, not @is_rolling)
-      @config = @earlier
-      @is_rollback = true
-      @turn_to(if @may_have_change { @current_router } else { @current_router - 1 })
-    }
-    :moved_back(router, _) => {
-      @check(:moves_on, @is_rollback and @may_leave(router))
-      @turn_to(router - 1)
-    }
-    :rollback_held(_, _) => @is_rolling = false
-    :rollback_finished(_) => {
+    :finished(:rollback, _) => {
       @check(:moves_on, @current_router == -1)
       @check(:restored, @open_trials.is_empty())
 

@@ -87,7 +87,8 @@ const confirm: Event = :arrived(request(2, :confirm))
 const keep: Event = :trial_kept(0, 2, :dns)
 const revert: Event = :trial_reverted(0, 2, :factory)
 const hear_kept: Event = :arrived(report(2, :kept))
-const give_up: Event = :held(0, :unknown)
+const move_on: Event = :moved_on(:rollout, 0, :dns)
+const give_up: Event = :held(:rollout, 0, :unknown)
 const crash: Event = :crashed(:router(0))
 const restart: Event = :restarted(:router(0))
 
@@ -96,8 +97,8 @@ test "fair histories pass" {
     (1s, confirm),
     (1s, keep),
     (2s, hear_kept),
-    (2s, :moved_on(0)),
-    (2s, :rollout_finished(:dns)),
+    (2s, move_on),
+    (2s, :finished(:rollout, :dns)),
   ]) is none
   expect after_start(:dns, [(10s, revert), (30s, give_up)]) is none
   expect after_start(:dns, [(1s, crash), (20s, restart), (20s, revert), (30s, give_up)]) is none
@@ -138,9 +139,9 @@ test "keeping anything but the running trial is noticed" {
 }
 
 test "moving on too soon is noticed" {
-  expect after_start(:dns, [(1s, confirm), (1s, keep), (2s, :moved_on(0))]) == :moves_on
-  expect after_start(:dns, [(2s, hear_kept), (2s, :moved_on(0))]) == :moves_on
-  expect after_start(:dns, [(2s, :rollout_finished(:dns))]) == :moves_on
+  expect after_start(:dns, [(1s, confirm), (1s, keep), (2s, move_on)]) == :moves_on
+  expect after_start(:dns, [(2s, hear_kept), (2s, move_on)]) == :moves_on
+  expect after_start(:dns, [(2s, :finished(:rollout, :dns))]) == :moves_on
 }
 
 test "moving on for any other report is noticed, though the router did keep the change" {
@@ -149,7 +150,7 @@ test "moving on for any other report is noticed, though the router did keep the 
     report(2, :reachable),
     events.Message.report(Report { router: 1, trial: 2, answer: :kept }),
   )
-  expect after_start(:dns, [(1s, confirm), (1s, keep), (2s, :arrived(other)), (2s, :moved_on(0))])
+  expect after_start(:dns, [(1s, confirm), (1s, keep), (2s, :arrived(other)), (2s, move_on)])
     == :moves_on
 }
 
@@ -164,22 +165,27 @@ test "acting on a message that was dropped is noticed, even just after a copy ar
     (1s, keep),
     (2s, hear_kept),
     (3s, lose_kept),
-    (3s, :moved_on(0)),
+    (3s, move_on),
   ]) == :moves_on
 }
 
 test "moving on from a hold, or on an earlier trial's report, is noticed" {
   var history: List<(Duration, Event)> = [(1s, confirm), (1s, keep), (30s, give_up)]
   if each(true, false) { history.push((40s, :retried(0))) }
-  history.extend([(41s, hear_kept), (41s, :moved_on(0))])
+  history.extend([(41s, hear_kept), (41s, move_on)])
   expect after_start(:dns, history) == :moves_on
 }
 
 test "turning to the wrong router is noticed" {
   // Every router has factory already, so all that's wrong here is which one the controller names.
-  expect after_start(:factory, [(2s, hear_kept), (2s, :moved_on(1))]) == :moves_on
-  expect after_start(:dns, [(1s, confirm), (1s, keep), (2s, hear_kept), (2s, :moved_on(1))])
+  expect after_start(:factory, [(2s, hear_kept), (2s, :moved_on(:rollout, 1, :factory))])
     == :moves_on
+  expect after_start(:dns, [
+    (1s, confirm),
+    (1s, keep),
+    (2s, hear_kept),
+    (2s, :moved_on(:rollout, 1, :dns)),
+  ]) == :moves_on
   expect after_start(:dns, [(1s, :sent(:request(Request { router: 1, trial: 2, ask: :probe })))])
     == :moves_on
 }
@@ -199,8 +205,8 @@ test "a missing or leaky hold is noticed" {
 const roll_back: Event = :rollback_started(:dns, :factory)
 const offer_back: Event = :sent(request(3, :offer(:factory, 10s)))
 const hear_back: Event = :arrived(report(3, :kept))
-const move_back: Event = :moved_back(0, :factory)
-const finish_back: Event = :rollback_finished(:dns)
+const move_back: Event = :moved_on(:rollback, 0, :factory)
+const finish_back: Event = :finished(:rollback, :dns)
 
 // The router keeps dns unheard. The rollback's trial 3 begins at 40s, and then `rest` happens.
 fn in_rollback(rest: [(Duration, Event)], config: Config = :factory) -> Rule? {
@@ -232,7 +238,7 @@ fn after_revert(rest: [Event]) -> Rule? {
   var history: List<(Duration, Event)> = [
     (10s, revert),
     (11s, :arrived(report(2, :reverted))),
-    (11s, :held(0, :reverted)),
+    (11s, :held(:rollout, 0, :reverted)),
   ]
   for event in rest { history.push((20s, event)) }
   after_start(:dns, history)
@@ -240,16 +246,16 @@ fn after_revert(rest: [Event]) -> Rule? {
 
 test "fair rollbacks pass" {
   expect after_restoring([hear_back, move_back, finish_back]) is none
-  expect after_restoring([:rollback_held(0, :unknown)]) is none
+  expect after_restoring([:held(:rollback, 0, :unknown)]) is none
   expect after_revert([roll_back, finish_back]) is none
 }
 
 test "a rollback that moves on too soon, upward or from the wrong configuration is noticed" {
   expect after_restoring([move_back]) == :moves_on
   expect after_restoring([hear_back, finish_back]) == :moves_on
-  expect after_restoring([hear_back, :moved_on(0)]) == :moves_on
+  expect after_restoring([hear_back, :moved_on(:rollout, 0, :factory)]) == :moves_on
   expect after_restoring([hear_back, move_back], config: :ntp) == :moves_on
-  expect after_restoring([:rollback_held(0, :unknown), hear_back, move_back]) == :moves_on
+  expect after_restoring([:held(:rollback, 0, :unknown), hear_back, move_back]) == :moves_on
   expect after_start(:dns, [(1s, confirm), (1s, keep), (2s, hear_kept), (2s, move_back)])
     == :moves_on
 }
@@ -260,7 +266,7 @@ test "a rollback that begins at the wrong router is noticed" {
     :retried(0),
     give_up,
     :retried(0),
-    :held(0, :reverted),
+    :held(:rollout, 0, :reverted),
     roll_back,
     finish_back,
   ]) == :moves_on
@@ -269,13 +275,13 @@ test "a rollback that begins at the wrong router is noticed" {
 test "a rollback that's started without a hold, or isn't held or ended, is noticed" {
   expect after_start(:dns, [(10s, revert), (11s, roll_back), (11s, finish_back)]) == :holds
   expect after_restoring([hear_back, move_back]) == :holds
-  expect after_restoring([:rollback_held(0, :unknown), offer_back]) == :holds
+  expect after_restoring([:held(:rollback, 0, :unknown), offer_back]) == :holds
 
   undo = Event.trial_reverted(0, 3, :dns)
   hear_reverted = Event.arrived(report(3, :reverted))
-  expect in_rollback([(50s, undo), (51s, hear_reverted), (51s, :rollback_held(0, :reverted))])
+  expect in_rollback([(50s, undo), (51s, hear_reverted), (51s, :held(:rollback, 0, :reverted))])
     is none
-  expect in_rollback([(50s, undo), (51s, hear_reverted), (70s, :rollback_held(0, :unknown))])
+  expect in_rollback([(50s, undo), (51s, hear_reverted), (70s, :held(:rollback, 0, :unknown))])
     == :holds
 }
 
@@ -295,7 +301,7 @@ test "a change that's still there after its rollback, or comes back, is noticed"
 }
 
 const probe: Event = :sent(request(2, :probe))
-const close: Event = :held(0, :window_closed)
+const close: Event = :held(:rollout, 0, :window_closed)
 
 // A rollout's window opens at 100s and closes at 160s, and `rest` happens meanwhile or afterwards.
 fn with_window(rest: [(Duration, Event)]) -> Rule? {
@@ -316,7 +322,7 @@ test "a request may go out until the close, or later for a rollback or the next 
     (160s, close),
     (170s, roll_back),
     (170s, offer_back),
-    (200s, :rollback_held(0, :unknown)),
+    (200s, :held(:rollback, 0, :unknown)),
   ]) is none
 }
 

@@ -1,6 +1,6 @@
 // What an onlooker sees during a simulated run.
 import ./configs { Config }
-import ./controller { Hold }
+import ./controller { Direction, Hold }
 import ./messages { Report, Request }
 
 pub type Node = controller | router(Size)
@@ -14,6 +14,7 @@ pub table Drop | reason: Str {
 
 pub type Event =
   | rollout_started(Config)
+  | rollback_started(Config, earlier: Config)
   | retried(router: Size)
   | sent(Message)
   | arrived(Message)
@@ -21,13 +22,9 @@ pub type Event =
   | trial_started(router: Size, trial: Int, config: Config)
   | trial_kept(router: Size, trial: Int, running: Config)
   | trial_reverted(router: Size, trial: Int, running: Config)
-  | moved_on(from: Size)
-  | held(at: Size, Hold)
-  | rollout_finished(Config)
-  | rollback_started(Config, earlier: Config)
-  | moved_back(from: Size, earlier: Config)
-  | rollback_held(at: Size, Hold)
-  | rollback_finished(Config)
+  | moved_on(Direction, from: Size, kept: Config)
+  | held(Direction, at: Size, Hold)
+  | finished(Direction, Config)  // what was rolled out, or rolled back
   | crashed(Node)
   | restarted(Node)
 

@@ -1,7 +1,7 @@
 // Puts a run into words. People count routers from 1.
 import unicode
 import ./configs { Config }
-import ./controller { Hold }
+import ./controller { Direction, Hold }
 import ./events { Entry, Event, Message, Node }
 import ./simulation { Outcome, Simulation }
 
@@ -21,10 +21,17 @@ fn node_name(node: Node) -> Text {
   }
 }
 
+table rolling(direction: Direction) -> Str {
+  :rollout  => "rolling out"
+  :rollback => "rolling back"
+}
+
 // Returns who did it, and what they did.
 fn describe(event: Event) -> (Text, Text) {
   match event {
     :rollout_started(config) => ("operator", "starts rolling out {config.name}")
+    :rollback_started(config, earlier) =>
+      ("operator", "starts rolling back {config.name} to {earlier.name}")
     :retried(router) => ("operator", "releases the hold, to try {router_name(router)} again")
     :sent(message) => ("network", "{describe_message(message)}: sent")
     :arrived(message) => ("network", "{describe_message(message)}: arrived")
@@ -35,16 +42,14 @@ fn describe(event: Event) -> (Text, Text) {
       (router_name(router), "keeps {config.name}, as trial {trial} is confirmed")
     :trial_reverted(router, trial, config) =>
       (router_name(router), "reverts to {config.name}, as trial {trial} wasn't confirmed")
-    :moved_on(router) => ("controller", "hears that {router_name(router)} kept the change")
-    :held(router, hold) => ("controller", "HOLDS the rollout: {describe_hold(router, hold)}")
-    :rollout_finished(config) => ("controller", "has finished rolling out {config.name}")
-    :rollback_started(config, earlier) =>
-      ("operator", "starts rolling back {config.name} to {earlier.name}")
-    :moved_back(router, earlier) =>
-      ("controller", "hears that {router_name(router)} is back on {earlier.name}")
-    :rollback_held(router, hold) =>
-      ("controller", "HOLDS the rollback: {describe_hold(router, hold)}")
-    :rollback_finished(config) => ("controller", "has finished rolling back {config.name}")
+    :moved_on(:rollout, router, _) =>
+      ("controller", "hears that {router_name(router)} kept the change")
+    :moved_on(:rollback, router, kept) =>
+      ("controller", "hears that {router_name(router)} is back on {kept.name}")
+    :held(direction, router, hold) =>
+      ("controller", "HOLDS the {direction.name}: {describe_hold(router, hold)}")
+    :finished(direction, config) =>
+      ("controller", "has finished {rolling(direction)} {config.name}")
     :crashed(node) => (node_name(node), "crashes")
     :restarted(node) => (node_name(node), "restarts")
   }

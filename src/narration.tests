@@ -7,7 +7,7 @@ expect describe(:retried(1)) == ("operator", "releases the hold, to try router 2
 expect describe(sent(:probe)) == ("network", `"probe" for trial 5, to router 2: sent`)
 expect describe(sent(:confirm)) == ("network", `"confirm" for trial 5, to router 2: sent`)
 
-expect describe(:rollback_held(1, :reverted))
+expect describe(:held(:rollback, 1, :reverted))
   == ("controller", "HOLDS the rollback: router 2 reverted")
 
 expect describe_outcome(Outcome {

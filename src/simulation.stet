@@ -277,13 +277,7 @@ fn Simulation.watch_controller(edit self, before: controller.Saved) {
 
   if after.router != before.router or after.status == :finished {
     @retries_used = 0
-    @note(
-      if before.direction == :rollout {
-        :moved_on(before.router)
-      } else {
-        :moved_back(before.router, before.earlier)
-      }
-    )
+    @note(:moved_on(before.direction, before.router, before.target()))
   }
 
   if @fleet.controller.is_rolling() { @plan_crashes() } else { @call_operator() }
@@ -294,11 +288,9 @@ fn Simulation.call_operator(edit self) {
   proved require @is_idle()
 
   stopped = @fleet.controller.saved
-  @note(match (stopped.direction, stopped.status) {
-    (:rollout, :held(hold)) => :held(stopped.router, hold)
-    (:rollout, _) => :rollout_finished(stopped.config)
-    (:rollback, :held(hold)) => :rollback_held(stopped.router, hold)
-    (:rollback, _) => :rollback_finished(stopped.config)
+  @note(match stopped.status {
+    :held(hold) => :held(stopped.direction, stopped.router, hold)
+    else => :finished(stopped.direction, stopped.config)
   })
 
   @plan(@scenario.settings.limit, :operator)

@@ -32,8 +32,8 @@ test "on a perfect network, a router takes three round trips" {
   entries = simulation.finish()
   expect entries[1] == Entry { at: 1ms, event: :trial_started(0, 1, :dns) }
   expect entries[2] == Entry { at: 5ms, event: :trial_kept(0, 1, :dns) }
-  expect entries[3] == Entry { at: 6ms, event: :moved_on(0) }
-  expect entries.last() == Entry { at: 24ms, event: :rollout_finished(:dns) }
+  expect entries[3] == Entry { at: 6ms, event: :moved_on(:rollout, 0, :dns) }
+  expect entries.last() == Entry { at: 24ms, event: :finished(:rollout, :dns) }
 }
 
 test "a rollout is held at the first router that it cuts off, which reverts at its limit" {
@@ -51,9 +51,9 @@ test "if nothing gets through, the outcome is unknown after each retry" {
     Simulation(Scenario { ..scenario([:dns], Network { ..perfect, loss: 100 }), retries: 1 })
   expect simulation.finish().map(entry => (entry.at, entry.event)) == [
     (0s, :rollout_started(:dns)),
-    (30s, :held(0, :unknown)),
+    (30s, :held(:rollout, 0, :unknown)),
     (40s, :retried(0)),
-    (70s, :held(0, :unknown)),
+    (70s, :held(:rollout, 0, :unknown)),
   ]
 }
 
@@ -114,6 +114,10 @@ fn ends_of(message: Message) -> (Node, Node) {
   }
 }
 
+fn is_by_operator(event: Event) -> Bool {
+  event is :rollout_started(_) | :rollback_started(_, _) | :retried(_)
+}
+
 // The node that has to be up for this to happen.
 fn actor(event: Event) -> Node? {
   match event {
@@ -121,10 +125,8 @@ fn actor(event: Event) -> Node? {
     :arrived(message) => ends_of(message).1
     :trial_started(router, _, _) | :trial_kept(router, _, _) | :trial_reverted(router, _, _) =>
       :router(router)
-    :rollout_started(_) | :retried(_) | :moved_on(_) | :held(_, _) | :rollout_finished(_) =>
-      :controller
-    :rollback_started(_, _) | :moved_back(_, _) | :rollback_held(_, _) | :rollback_finished(_) =>
-      :controller
+    :rollout_started(_) | :rollback_started(_, _) | :retried(_) => :controller
+    :moved_on(_, _, _) | :held(_, _, _) | :finished(_, _) => :controller
     :crashed(node) => node
     :dropped(_, _) | :restarted(_) => none
   }
@@ -180,24 +182,12 @@ fn check_trial_times(scenario: Scenario) {
 fn check_patience(scenario: Scenario) {
   var give_up_at = 0s
   for entry in history(scenario) {
-    if entry.event is :sent(:request(_))
-        | :moved_on(_)
-        | :moved_back(_, _)
-        | :held(_, :reverted)
-        | :rollback_held(_, :reverted) {
+    if entry.event is :sent(:request(_)) | :moved_on(_, _, _) | :held(_, _, :reverted) {
       expect entry.at < give_up_at
     }
 
-    if entry.event is :held(_, :unknown) | :rollback_held(_, :unknown) {
-      expect entry.at == give_up_at
-    }
-
-    if entry.event is :rollout_started(_)
-        | :retried(_)
-        | :moved_on(_)
-        | :restarted(:controller)
-        | :rollback_started(_, _)
-        | :moved_back(_, _) {
+    if entry.event is :held(_, _, :unknown) { expect entry.at == give_up_at }
+    if is_by_operator(entry.event) or entry.event is :moved_on(_, _, _) | :restarted(:controller) {
       give_up_at = entry.at + scenario.settings.limit * 3
     }
   }
@@ -206,7 +196,7 @@ fn check_patience(scenario: Scenario) {
 // When the operator acts. One more configuration shows when they abandon the last rollout, too.
 fn operator_turns(scenario: Scenario) -> List<Duration> {
   history(Scenario { ..scenario, configs: scenario.configs + [Config.dns] })
-    .filter(entry => entry.event is :rollout_started(_) | :retried(_) | :rollback_started(_, _))
+    .filter(entry => is_by_operator(entry.event))
     .map(entry => entry.at)
 }
 
@@ -220,7 +210,7 @@ fn check_operator(scenario: Scenario) {
   var closes_at: Duration? = none
   turns = operator_turns(scenario)
   for entry in history(scenario) {
-    if entry.event is :rollout_started(_) | :retried(_) | :rollback_started(_, _) {
+    if is_by_operator(entry.event) {
       expect entry.at == acts_at or (entry.at > acts_at and is_put_off)
       expect not has_stopped and owes_rollback == (entry.event is :rollback_started(_, _))
     }
@@ -236,8 +226,8 @@ fn check_operator(scenario: Scenario) {
         expect held_at == router and retries < scenario.retries
         retries += 1
       }
-      :moved_on(_) | :moved_back(_, _) => retries = 0
-      :held(router, hold) => {
+      :moved_on(_, _, _) => retries = 0
+      :held(:rollout, router, hold) => {
         held_at = router
         turn = turns.first_where(at => at > entry.at) else panic("the operator never came")
         if retries == scenario.retries or (closes_at is some(close) and turn >= close) {
@@ -250,17 +240,17 @@ fn check_operator(scenario: Scenario) {
         owes_rollback = false
         retries = 0
       }
-      :rollback_held(router, hold) => {
+      :held(:rollback, router, hold) => {
         held_at = router
         has_stopped = retries == scenario.retries
         outcomes[outcomes.size - 1].rollback = :held(router, hold)
       }
-      :rollback_finished(undone) => {
+      :finished(:rollback, undone) => {
         expect undone == config
         held_at = none
         outcomes[outcomes.size - 1].rollback = :finished(earlier)
       }
-      :rollout_finished(_) => {
+      :finished(:rollout, _) => {
         earlier = config
         held_at = none
         outcomes.push(Outcome { config, done: scenario.settings.routers, hold: none })
@@ -269,10 +259,7 @@ fn check_operator(scenario: Scenario) {
       else => {}
     }
 
-    if entry.event is :held(_, _)
-        | :rollout_finished(_)
-        | :rollback_held(_, _)
-        | :rollback_finished(_) {
+    if entry.event is :held(_, _, _) | :finished(_, _) {
       acts_at = entry.at + scenario.settings.limit
       is_put_off = false
     }
@@ -293,12 +280,13 @@ fn check_window(scenario: Scenario) {
     expect entry.at >= now
     if closes_at is some(close) and entry.at >= close {
       if not is_down and under_way_at is some(router) {
-        expect entry == Entry { at: max(now, close), event: :held(router, :window_closed) }
+        expect entry
+          == Entry { at: max(now, close), event: :held(:rollout, router, :window_closed) }
       } else {
-        expect entry.event is not :sent(:request(_)) | :retried(_) | :held(_, _)
+        expect entry.event is not :sent(:request(_)) | :retried(_) | :held(_, _, _)
       }
     } else {
-      expect entry.event is not :held(_, :window_closed) | :rollback_held(_, :window_closed)
+      expect entry.event is not :held(_, _, :window_closed)
     }
 
     now = entry.at
@@ -308,8 +296,8 @@ fn check_window(scenario: Scenario) {
         under_way_at = 0
       }
       :retried(router) => under_way_at = router
-      :moved_on(router) => under_way_at = router + 1
-      :held(_, _) | :rollout_finished(_) => under_way_at = none
+      :moved_on(:rollout, router, _) => under_way_at = router + 1
+      :held(_, _, _) | :finished(_, _) => under_way_at = none
       :rollback_started(_, _) => closes_at = none
       :crashed(:controller) => is_down = true
       :restarted(:controller) => is_down = false
@@ -356,7 +344,7 @@ fn check_same_until_close(scenario: Scenario) {
     windowed = history(variant)
     var closes_at: Duration? = none
     for index in 0..max(plain.size, windowed.size) {
-      if windowed.get(index)?.event is some(:held(_, :window_closed)) { break }
+      if windowed.get(index)?.event is some(:held(:rollout, _, :window_closed)) { break }
       entry = plain[index]
       if entry.event is :retried(_) and closes_at is some(close) and entry.at >= close { break }
 
@@ -501,7 +489,7 @@ test "crashes are planned for a rollback's first trial, and not if it finishes a
   crashes = List.filled_by(20, seed => {
     entries =
       history(Scenario { ..scenario([:shutdown], network, seed), crash: 100, rolls_back: true })
-    is_unknown = entries.any(entry => entry.event == :held(0, :unknown))
+    is_unknown = entries.any(entry => entry.event == :held(:rollout, 0, :unknown))
     if is_unknown == (trials == 2) { times_of(entries, :crashed(node)).size } else { 0 }
   })
 

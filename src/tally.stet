@@ -25,11 +25,11 @@ pub fn Tally.new() -> Tally { Tally {} }
 
 fn counted_as(event: Event, reverted_trials: Set<Int>) -> Count? {
   match event {
-    :rollout_finished(_) => :finished
-    :held(_, :reverted) | :rollback_held(_, :reverted) => :held_reverted
-    :held(_, :unknown) | :rollback_held(_, :unknown) => :held_unknown
-    :held(_, :window_closed) => :held_closed
-    :rollback_finished(_) => :rollback_finished
+    :finished(:rollout, _) => :finished
+    :finished(:rollback, _) => :rollback_finished
+    :held(_, _, :reverted) => :held_reverted
+    :held(_, _, :unknown) => :held_unknown
+    :held(_, _, :window_closed) => :held_closed
     :trial_kept(_, _, _) => :kept
     :trial_reverted(_, _, _) => :reverted
     :arrived(:request(request)) if request.ask == :confirm and reverted_trials.has(request.trial) =>

@@ -40,4 +40,4 @@ test "a confirmation is only late if its own trial has reverted" {
 
 expect counted_as(:crashed(:router(0)), Set()) == :router_crash
 expect counted_as(:crashed(:controller), Set()) == :controller_crash
-expect counted_as(:rollback_held(0, :reverted), Set()) == :held_reverted
+expect counted_as(:held(:rollback, 0, :reverted), Set()) == :held_reverted
