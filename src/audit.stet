@@ -4,7 +4,8 @@ import ./configs { Config, link }
 import ./controller { Direction, Settings }
 import ./events { Entry, Event }
 import ./messages { Request }
-import ./simulation { Scenario, Simulation }
+import ./setup { Scenario }
+import ./simulation { Simulation }
 
 pub table Rule | wording: Str {
   no_lockout   | "no router keeps a configuration that cuts its link"

@@ -3,7 +3,7 @@ import ./samples { Sample, Tenths, stormy_scenarios, stormy_windows }
 
 test "no scenario breaks a rule" (sample: Sample) {
   run = play(sample.scenario(), _ => {})
-  expect run.outcomes.size == 3
+  expect run.operator.outcomes.size == 3
   expect run.fleet.routers.all(node => node.trial is none)
 }
 
@@ -12,10 +12,11 @@ test "no scenario breaks a rule" (sample: Sample) {
 fn check_with_rollback(scenario: Scenario) {
   run = play(Scenario { ..scenario, rolls_back: true }, _ => {})
   expect run.fleet.routers.all(node => node.trial is none)
-  if run.outcomes.last()?.rollback is some(:held(_, _)) { return }
+  if run.operator.outcomes.last()?.ending is some(:rollback_held(_, _)) { return }
 
-  config = run.outcomes.last_where(outcome => outcome.hold is none)?.config else :factory
-  expect run.outcomes.size == 3 and run.fleet.routers.all(node => node.running() == config)
+  config =
+    run.operator.outcomes.last_where(outcome => outcome.ending == :finished)?.config else :factory
+  expect run.operator.outcomes.size == 3 and run.fleet.routers.all(node => node.running() == config)
 }
 
 test "no rollback breaks a rule, or leaves the fleet half changed" (sample: Sample) {
@@ -27,7 +28,7 @@ test "no rollback breaks a rule, or leaves the fleet half changed, in a storm" {
 }
 
 fn check_with_window(scenario: Scenario) {
-  expect play(scenario, _ => {}).outcomes.size == 3
+  expect play(scenario, _ => {}).operator.outcomes.size == 3
   check_with_rollback(scenario)
 }
 

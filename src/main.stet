@@ -6,7 +6,8 @@ import ./configs { Config }
 import ./controller { Limit, Settings, Window }
 import ./narration
 import ./network { Delay, Network, Percent }
-import ./simulation { Scenario }
+import ./setup { Scenario }
+import ./simulation
 import ./tally { Tally }
 
 const exit_held: u8 = 1
@@ -76,9 +77,9 @@ fn run(scenario: Scenario, options: Run) -> u8 {
   claim if succeeds {
     any audit.play(_, _) returned ended {
       result
-        == if ended.outcomes.any(outcome => outcome.rollback is some(:held(_, _))) {
+        == if ended.operator.outcomes.any(outcome => outcome.ending is :rollback_held(_, _)) {
           5
-        } else if ended.outcomes.all(outcome => outcome.hold is none) {
+        } else if ended.operator.outcomes.all(outcome => outcome.ending == :finished) {
           0
         } else {
           1
@@ -95,8 +96,9 @@ fn run(scenario: Scenario, options: Run) -> u8 {
 
     if not options.quiet { add("\n") }
     add(narration.summary(ended))
-    is_held = ended.outcomes.any(outcome => outcome.hold is not none)
-    is_rollback_held = ended.outcomes.any(outcome => outcome.rollback is some(:held(_, _)))
+    is_held = ended.operator.outcomes.any(outcome => outcome.ending != :finished)
+    is_rollback_held =
+      ended.operator.outcomes.any(outcome => outcome.ending is :rollback_held(_, _))
   })
 
   if is_rollback_held { exit_rollback_held } else if is_held { exit_held } else { 0 }

@@ -3,7 +3,8 @@ import unicode
 import ./configs { Config }
 import ./controller { Direction, Hold }
 import ./events { Entry, Event, Message, Node }
-import ./simulation { Outcome, Simulation }
+import ./outcomes { Ending, HeldAt }
+import ./simulation { Simulation }
 
 pub fn timeline_line(entry: Entry) -> Text {
   ms = entry.at.ms()
@@ -79,25 +80,26 @@ fn describe_hold(router: Size, hold: Hold) -> Text {
   }
 }
 
-fn describe_outcome(outcome: Outcome) -> Text {
-  hold = outcome.hold else return "finished on {outcome.done.with_noun("router", "routers")}"
-  reason = describe_hold(outcome.done, hold)
-  match outcome.rollback {
-    none => "held, because {reason}"
-    some(:finished(earlier)) => "rolled back to {earlier.name}, because {reason}"
-    some(:held(router, rollback_hold)) =>
-      "held, because {reason}; rollback held, because {describe_hold(router, rollback_hold)}"
+fn because(hold: HeldAt) -> Text { "because {describe_hold(hold.router, hold.reason)}" }
+
+fn describe_ending(ending: Ending, routers: Size) -> Text {
+  match ending {
+    :finished => "finished on {routers.with_noun("router", "routers")}"
+    :abandoned(hold) => "held, {because(hold)}"
+    :rolled_back(hold, earlier) => "rolled back to {earlier.name}, {because(hold)}"
+    :rollback_held(rollout, rollback) =>
+      "held, {because(rollout)}; rollback held, {because(rollback)}"
   }
 }
 
 // How each rollout was left, and then what the routers are really running.
 pub fn summary(run: Simulation) -> Text {
   var text = ""
-  for outcome in run.outcomes {
-    text.add("{outcome.config.name}: {describe_outcome(outcome)}\n")
+  for outcome in run.operator.outcomes {
+    text.add("{outcome.config.name}: {describe_ending(outcome.ending, run.fleet.routers.size)}\n")
   }
 
-  for config in run.scenario.configs[run.outcomes.size..] {
+  for config in run.scenario.configs[run.operator.rollouts_started..] {
     text.add("{config.name}: not started\n")
   }
 

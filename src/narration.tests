@@ -10,9 +10,7 @@ expect describe(sent(:confirm)) == ("network", `"confirm" for trial 5, to router
 expect describe(:held(:rollback, 1, :reverted))
   == ("controller", "HOLDS the rollback: router 2 reverted")
 
-expect describe_outcome(Outcome {
-  config: :vlan,
-  done: 2,
-  hold: :unknown,
-  rollback: :held(1, :reverted),
-}) == "held, because the outcome at router 3 is unknown; rollback held, because router 2 reverted"
+expect describe_ending(
+  :rollback_held(HeldAt { router: 2, reason: :unknown }, HeldAt { router: 1, reason: :reverted }),
+  routers: 4,
+) == "held, because the outcome at router 3 is unknown; rollback held, because router 2 reverted"

@@ -2,7 +2,7 @@
 import ./configs { Config }
 import ./controller { Limit, Settings, Window }
 import ./network { Delay, Network, Percent }
-import ./simulation { Scenario }
+import ./setup { Scenario }
 
 // These make the lives of trials and messages overlap in every way.
 pub table Pace | limit: Limit | delay: Delay {

@@ -1,26 +1,13 @@
 // Runs a fleet in simulated time. This module only chooses what happens next, from a seed, and
 // describes what it sees. The nodes' rules and the fleet decide what comes of it.
 import random { Rng }
-import ./configs { Config }
-import ./controller { Controller, Hold, Settings }
+import ./controller { Controller }
 import ./events { Entry, Event, Message, Node }
 import ./fleet { Fleet }
-import ./network { Network, Percent, happens, up_to }
+import ./network { happens, up_to }
+import ./operator { Operator }
 import ./router { Router }
-
-pub data Scenario {
-  configs: List<Config>,     // The operator rolls these out, one after another.
-  retries: Size,             // how many times the operator retries at each router before giving up
-  rolls_back: Bool = false,  // whether they then roll the change back, or just abandon it
-  settings: Settings,
-  network: Network,
-  crash: Percent,  // each trial's chance of bringing a crash of its router, and of the controller
-  seed: Int,
-}
-
-// How a rollout was left, and then its rollback if it had one.
-pub data Outcome { config: Config, done: Size, hold: Hold?, rollback: Rollback? = none }
-pub type Rollback = finished(earlier: Config) | held(at: Size, Hold)
+import ./setup { Scenario }
 
 type Action =
   | deliver_request(message: Size)
@@ -39,11 +26,10 @@ pub type Simulation {
   pub readonly scenario: Scenario,
   rng: Rng,
   pub readonly fleet: Fleet,
-  pub readonly outcomes: List<Outcome> = [],
+  pub readonly operator: Operator = Operator(),
   now: Duration = 0s,
   agenda: Heap<Planned> = Heap(),
   planned_count: Int = 0,
-  retries_used: Size = 0,
   down: Set<Node> = Set(),
   unread: Deque<Entry> = Deque(),
 }
@@ -115,7 +101,7 @@ pub fn Simulation.new(take scenario: Scenario) -> Simulation {
   rng = random.new(scenario.seed)
   fleet = Fleet.new(scenario.settings)
   var simulation = Simulation { scenario, rng, fleet }
-  simulation.start_next_rollout()
+  simulation.operate()
   simulation
 }
 
@@ -276,7 +262,6 @@ fn Simulation.watch_controller(edit self, before: controller.Saved) {
   if after == before { return }
 
   if after.router != before.router or after.status == :finished {
-    @retries_used = 0
     @note(:moved_on(before.direction, before.router, before.target()))
   }
 
@@ -364,66 +349,39 @@ fn Simulation.watch_router(edit self, index: Size, before: Router) {
   }
 }
 
-// The operator retries after a hold if any retries are left and no window has closed. Otherwise
-// they go on to the next rollout, unless this one has to be rolled back first, or its rollback is
-// stuck.
+// Gives the operator their turn, once the controller is up, and carries out their decision.
 fn Simulation.operate(edit self) {
   proved require @is_idle()
   claim @fleet.routers == old @fleet.routers and @fleet.requests == old @fleet.requests
   claim if @down.has(:controller) { @fleet.controller == old @fleet.controller }
   claim if (old self).has_its_timers() { @has_its_timers() }
 
-  if @down.has(:controller) { return @plan(@scenario.settings.limit, :operator) }
-
-  rollout = @fleet.controller.saved
-  may_retry = @retries_used < @scenario.retries and not rollout.is_window_closed(@now)
-  if rollout.status is :held(_) and may_retry {
-    @retries_used += 1
-    @note(:retried(rollout.router))
-    @fleet.retry(@now)
-    @plan_crashes()
-  } else if rollout.direction == :rollout {
-    @outcomes.push(match rollout.status {
-      :held(hold) => Outcome { config: rollout.config, done: rollout.router, hold }
-      else => Outcome { config: rollout.config, done: @scenario.settings.routers, hold: none }
-    })
-
-    if rollout.status is :held(_) and @scenario.rolls_back {
-      @start_rollback()
-    } else {
-      @start_next_rollout()
-    }
-  } else if rollout.status is :held(hold) {
-    @outcomes[@outcomes.size - 1].rollback = :held(rollout.router, hold)
-  } else {
-    @outcomes[@outcomes.size - 1].rollback = :finished(rollout.earlier)
-    @start_next_rollout()
-  }
-}
-
-fn Simulation.start_rollback(edit self) {
-  proved require @is_idle()
-
-  rollout = @fleet.controller.saved
-  @retries_used = 0
-  @note(:rollback_started(rollout.config, rollout.earlier))
-  @fleet.roll_back(@now)
-  if @fleet.controller.is_rolling() { @plan_crashes() } else { @call_operator() }
-}
-
-fn Simulation.start_next_rollout(edit self) {
-  proved require @is_idle()
-    and if @scenario.rolls_back { @fleet.controller.saved.status == :finished }
-
-  // Its window opens at this moment.
-  claim if @outcomes.size < @scenario.configs.size and @scenario.settings.window is some(window) {
+  // A rollout's window opens at the moment when it's started.
+  claim if @operator.rollouts_started != old @operator.rollouts_started
+      and @scenario.settings.window is some(window) {
     @fleet.controller.saved.closes_at == @now + window
   }
 
-  config = @scenario.configs.get(@outcomes.size) else return
-  @retries_used = 0
-  @note(:rollout_started(config))
-  @fleet.start(config, @now)
+  if @down.has(:controller) { return @plan(@scenario.settings.limit, :operator) }
+
+  stopped = @fleet.controller.saved
+  match @operator.take_turn(@scenario, stopped, @now) {
+    :start(config) => {
+      @note(:rollout_started(config))
+      @fleet.start(config, @now)
+    }
+    :retry => {
+      @note(:retried(stopped.router))
+      @fleet.retry(@now)
+    }
+    :roll_back => {
+      @note(:rollback_started(stopped.config, stopped.earlier))
+      @fleet.roll_back(@now)
+      if not @fleet.controller.is_rolling() { return @call_operator() }  // No router needed it.
+    }
+    :stop => return
+  }
+
   @plan_crashes()
 }
 

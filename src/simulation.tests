@@ -1,4 +1,8 @@
+import ./configs { Config }
+import ./controller { Settings }
 import ./messages { Report, Request }
+import ./network { Network }
+import ./outcomes { HeldAt, Outcome }
 import ./samples { Sample, both_ways, Tenths, stormy_scenarios, stormy_windows, with_window }
 
 const perfect = Network { loss: 0, repeat: 0, straggle: 0, delay: 1ms }
@@ -42,7 +46,8 @@ test "a rollout is held at the first router that it cuts off, which reverts at i
   started =
     entries.first_where(entry => entry.event == :trial_started(2, 7, :vlan)) else panic("no trial")
   expect entries.has(Entry { at: started.at + 10s, event: :trial_reverted(2, 7, :dns) })
-  expect simulation.outcomes[1] == Outcome { config: :vlan, done: 2, hold: :reverted }
+  expect simulation.operator.outcomes[1]
+    == Outcome { config: :vlan, ending: :abandoned(HeldAt { router: 2, reason: :reverted }) }
   expect simulation.running() == [:vlan, :vlan, :dns, :dns]
 }
 
@@ -60,7 +65,8 @@ test "if nothing gets through, the outcome is unknown after each retry" {
 test "with enough retries, a harmless change gets through a rough network" (seed: Int) {
   var simulation = Simulation(Scenario { ..scenario([:gateway, :dns], rough, seed), retries: 50 })
   _ = simulation.finish()
-  expect simulation.outcomes.map(outcome => outcome.done) == [0, 4]
+  expect simulation.operator.outcomes.map(outcome => outcome.ending)
+    is [:abandoned(HeldAt { router: 0, .. }), :finished]
   expect simulation.running() == [:dns, :dns, :dns, :dns]
 }
 
@@ -77,7 +83,7 @@ test "a router that crashes in a trial comes back on its confirmed configuration
     }
 
     expect simulation.running() == [:factory, :factory, :factory, :factory]
-    expect simulation.outcomes[0].done == 0
+    expect simulation.operator.outcomes[0].ending is :abandoned(HeldAt { router: 0, .. })
   }
 
   expect interrupted >= 5
@@ -87,7 +93,7 @@ test "with enough retries, a harmless change gets through two crashes per trial"
   var simulation =
     Simulation(Scenario { ..scenario([:dns], perfect, seed), crash: 100, retries: 100 })
   _ = simulation.finish()
-  expect simulation.outcomes == [Outcome { config: :dns, done: 4, hold: none }]
+  expect simulation.operator.outcomes == [Outcome { config: :dns, ending: :finished }]
   expect simulation.running() == [:dns, :dns, :dns, :dns]
 }
 
@@ -208,6 +214,7 @@ fn check_operator(scenario: Scenario) {
   var acts_at = 0s, held_at: Size? = none, is_put_off = false
   var earlier = Config.factory, owes_rollback = false, has_stopped = false
   var closes_at: Duration? = none
+  var cause = HeldAt { router: 0, reason: :unknown }
   turns = operator_turns(scenario)
   for entry in history(scenario) {
     if is_by_operator(entry.event) {
@@ -231,7 +238,8 @@ fn check_operator(scenario: Scenario) {
         held_at = router
         turn = turns.first_where(at => at > entry.at) else panic("the operator never came")
         if retries == scenario.retries or (closes_at is some(close) and turn >= close) {
-          outcomes.push(Outcome { config, done: router, hold })
+          cause = HeldAt { router, reason: hold }
+          outcomes.push(Outcome { config, ending: :abandoned(cause) })
           owes_rollback = scenario.rolls_back
         }
       }
@@ -243,17 +251,17 @@ fn check_operator(scenario: Scenario) {
       :held(:rollback, router, hold) => {
         held_at = router
         has_stopped = retries == scenario.retries
-        outcomes[outcomes.size - 1].rollback = :held(router, hold)
+        outcomes[outcomes.size - 1].ending = :rollback_held(cause, HeldAt { router, reason: hold })
       }
       :finished(:rollback, undone) => {
         expect undone == config
         held_at = none
-        outcomes[outcomes.size - 1].rollback = :finished(earlier)
+        outcomes[outcomes.size - 1].ending = :rolled_back(cause, earlier)
       }
       :finished(:rollout, _) => {
         earlier = config
         held_at = none
-        outcomes.push(Outcome { config, done: scenario.settings.routers, hold: none })
+        outcomes.push(Outcome { config, ending: :finished })
       }
       :restarted(:controller) => is_put_off = entry.at >= acts_at
       else => {}
@@ -267,7 +275,7 @@ fn check_operator(scenario: Scenario) {
 
   var simulation = Simulation(scenario)
   _ = simulation.finish()
-  expect simulation.outcomes == outcomes and not owes_rollback
+  expect simulation.operator.outcomes == outcomes and not owes_rollback
   expect outcomes.size == scenario.configs.size or has_stopped
 }
 
@@ -399,7 +407,7 @@ test "with enough retries, a rollback gets through a rough network and crashes" 
   })
 
   _ = simulation.finish()
-  expect simulation.outcomes[1].rollback == :finished(:dns)
+  expect simulation.operator.outcomes[1].ending is :rolled_back(_, :dns)
   expect simulation.running() == [:dns, :dns, :dns, :dns]
 }
 

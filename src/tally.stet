@@ -2,7 +2,7 @@
 import unicode
 import ./audit
 import ./events { Event }
-import ./simulation { Scenario }
+import ./setup { Scenario }
 
 pub table Count     | label: Str {
   finished          | "rollouts finished"
@@ -50,7 +50,10 @@ pub fn Tally.add_run(edit self, scenario: Scenario) {
   })
 
   // No event says that a hold was the last, since the operator then does nothing.
-  if ended.outcomes.last()?.rollback is some(:held(_, _)) { @counts.increment(:rollback_held) }
+  if ended.operator.outcomes.last()?.ending is some(:rollback_held(_, _)) {
+    @counts.increment(:rollback_held)
+  }
+
   @runs += 1
 }
 
