@@ -1,6 +1,7 @@
 // Runs a fleet in simulated time. This module only chooses what happens next, from a seed, and
 // describes what it sees. The nodes' rules and the fleet decide what comes of it.
 import random { Rng }
+import ./agenda { Action, Agenda, Planned }
 import ./controller { Controller }
 import ./events { Entry, Event, Message, Node }
 import ./fleet { Fleet }
@@ -9,27 +10,13 @@ import ./operator { Operator }
 import ./router { Router }
 import ./setup { Scenario }
 
-type Action =
-  | deliver_request(message: Size)
-  | deliver_report(message: Size)
-  | router_timer(router: Size)
-  | operator
-  | crash(Node)
-  | restart(Node)
-
-// `order` breaks ties, so that a seed always gives the same run.
-data Planned { at: Duration, order: Int, action: Action }
-
-fn is_sooner(a: Planned, b: Planned) -> Bool { (a.at, a.order) < (b.at, b.order) }
-
 pub type Simulation {
   pub readonly scenario: Scenario,
   rng: Rng,
   pub readonly fleet: Fleet,
   pub readonly operator: Operator = Operator(),
   now: Duration = 0s,
-  agenda: Heap<Planned> = Heap(),
-  planned_count: Int = 0,
+  agenda: Agenda = Agenda(),
   down: Set<Node> = Set(),
   unread: Deque<Entry> = Deque(),
 }
@@ -40,15 +27,12 @@ pub type Simulation {
   claim if @scenario.rolls_back { @fleet.never_abandoned }
 
   // The operator is called once each time that the controller stops, and never interrupts it.
-  claim operator_calls(@agenda.items()) <= if @fleet.controller.is_rolling() { 0 } else { 1 }
+  claim @agenda.operator_calls() <= if @fleet.controller.is_rolling() { 0 } else { 1 }
 
   // Nothing on the agenda is overdue, so the clock never has to go back.
   claim every planned in @agenda.items() { planned.at >= @now }
 
-  // The agenda stays in order, and only a step takes anything off it.
-  claim every method {
-    if is_heap(old @agenda.items(), is_sooner) { is_heap(@agenda.items(), is_sooner) }
-  }
+  // Only a step takes anything off the agenda.
   claim every method except [next, step] {
     every planned in old @agenda.items() { @agenda.items().has(planned) }
   }
@@ -56,30 +40,19 @@ pub type Simulation {
 // Each node that's down has a restart on the agenda, and each other router that's running a trial
 // has a timer there for its deadline.
 pub spec fn Simulation.has_its_timers(self) -> Bool {
-  is_heap(@agenda.items(), is_sooner)
-    and every node in @down {
-      any planned in @agenda.items() { planned.action == :restart(node) }
-    }
+  every node in @down {
+    any planned in @agenda.items() { planned.action == :restart(node) }
+  }
     and every index, node in @fleet.routers {
       if node.trial is some(trial) and not @down.has(:router(index)) {
-        has_timer(@agenda.items(), index, trial.deadline)
+        @agenda.has_timer(index, trial.deadline)
       }
     }
 }
 
-spec fn operator_calls(agenda: [Planned]) -> Int {
-  agenda.count(planned => planned.action == :operator)
-}
-
 // The controller has stopped, and the operator's turn isn't on the agenda.
 spec fn Simulation.is_idle(self) -> Bool {
-  not @fleet.controller.is_rolling() and operator_calls(@agenda.items()) == 0
-}
-
-spec fn has_timer(agenda: [Planned], index: Int, deadline: Duration) -> Bool {
-  any planned in agenda {
-    planned.action is :router_timer(router) and router == index and planned.at == deadline
-  }
+  not @fleet.controller.is_rolling() and @agenda.operator_calls() == 0
 }
 
 spec fn new_trials_end_at(deadline: Duration, before: [Router], after: [Router]) -> Bool {
@@ -182,14 +155,16 @@ fn Simulation.step(edit self) -> Bool {
       }
   }
 
+  // The controller's timer isn't on the agenda, and wins a tie with anything that is. So a report
+  // that arrives just as the window closes, or as patience runs out, is too late.
   wake_at = if @down.has(:controller) { none } else { @fleet.controller.wake_at() }
-  if wake_at is some(at) and at <= (@agenda.peek()?.at else at) {
+  if wake_at is some(at) and not @agenda.has_anything_before(at) {
     @now = max(@now, at)  // A window may have closed while the controller was down.
     @wake_controller()
     return true
   }
 
-  planned = @agenda.pop(is_sooner) else return false
+  planned = @agenda.take_first() else return false
   @now = planned.at
   match planned.action {
     :deliver_request(message) => @deliver_request(message)
@@ -205,10 +180,9 @@ fn Simulation.step(edit self) -> Bool {
 
 fn Simulation.plan(edit self, delay: Duration, action: Action) {
   proved require delay >= 0s and if action == :operator { @is_idle() }
-  claim @agenda.items().has(Planned { at: @now + delay, order: old @planned_count, action })
+  claim @agenda.items().has(Planned { at: @now + delay, order: old @agenda.next_order, action })
 
-  @agenda.push(Planned { at: @now + delay, order: @planned_count, action }, is_sooner)
-  @planned_count += 1
+  @agenda.add(@now + delay, action)
 }
 
 fn Simulation.note(edit self, event: Event) { @unread.push_back(Entry { at: @now, event }) }
@@ -218,7 +192,7 @@ fn Simulation.long_time(self) -> Duration { @scenario.settings.patience() * 2 }
 
 fn Simulation.send(edit self, message: Message, delivery: Action) {
   proved require delivery != :operator
-  claim operator_calls(@agenda.items()) == operator_calls(old @agenda.items())
+  claim @agenda.operator_calls() == (old @agenda).operator_calls()
   claim if (old self).has_its_timers() { @has_its_timers() }
 
   @note(:sent(message))
@@ -256,7 +230,7 @@ fn Simulation.deliver_report(edit self, message: Size) {
 
 // Notes how the rollout or rollback has changed, and calls the operator if it has stopped.
 fn Simulation.watch_controller(edit self, before: controller.Saved) {
-  proved require @fleet.controller.saved == before or operator_calls(@agenda.items()) == 0
+  proved require @fleet.controller.saved == before or @agenda.operator_calls() == 0
 
   after = @fleet.controller.saved
   if after == before { return }
@@ -328,7 +302,7 @@ fn Simulation.watch_router(edit self, index: Size, before: Router) {
   }
 
   claim if @fleet.routers[index].trial is some(trial) and before.trial != trial {
-    has_timer(@agenda.items(), index, @now + (trial.deadline - @now))
+    @agenda.has_timer(index, @now + (trial.deadline - @now))
   }
 
   after = @fleet.routers[index]
