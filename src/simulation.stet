@@ -1,5 +1,7 @@
 // Runs a fleet in simulated time. This module only chooses what happens next, from a seed, and
 // describes what it sees. The nodes' rules and the fleet decide what comes of it.
+part simulation/crashes, simulation/deliveries, simulation/watching
+
 import random { Rng }
 import ./agenda { Action, Agenda, Planned }
 import ./controller { Controller }
@@ -185,22 +187,8 @@ fn Simulation.plan(edit self, delay: Duration, action: Action) {
   @agenda.add(@now + delay, action)
 }
 
-fn Simulation.note(edit self, event: Event) { @unread.push_back(Entry { at: @now, event }) }
-
 // Long enough to outlast a trial and the controller's patience, and to land in a later trial.
 fn Simulation.long_time(self) -> Duration { @scenario.settings.patience() * 2 }
-
-fn Simulation.send(edit self, message: Message, delivery: Action) {
-  proved require delivery != :operator
-  claim @agenda.operator_calls() == (old @agenda).operator_calls()
-  claim if (old self).has_its_timers() { @has_its_timers() }
-
-  @note(:sent(message))
-  straggler_delay = @long_time()
-  delays = @scenario.network.delays(edit @rng, straggler_delay)
-  if delays.is_empty() { @note(:dropped(message, :lost)) }
-  for delay in delays { @plan(delay, delivery) }
-}
 
 fn Simulation.wake_controller(edit self) {
   claim @fleet.routers == old @fleet.routers
@@ -214,113 +202,11 @@ fn Simulation.wake_controller(edit self) {
   @watch_controller(before)
 }
 
-fn Simulation.deliver_report(edit self, message: Size) {
-  claim @fleet.routers == old @fleet.routers and @fleet.requests == old @fleet.requests
-  claim if @down.has(:controller) { @fleet.controller == old @fleet.controller }
-  claim if (old self).has_its_timers() { @has_its_timers() }
-
-  report = @fleet.reports[message]
-  if @down.has(:controller) { return @note(:dropped(:report(report), :node_down)) }
-
-  before = @fleet.controller.saved
-  @note(:arrived(:report(report)))
-  @fleet.deliver_report(message, @now)
-  @watch_controller(before)
-}
-
-// Notes how the rollout or rollback has changed, and calls the operator if it has stopped.
-fn Simulation.watch_controller(edit self, before: controller.Saved) {
-  proved require @fleet.controller.saved == before or @agenda.operator_calls() == 0
-
-  after = @fleet.controller.saved
-  if after == before { return }
-
-  if after.router != before.router or after.status == :finished {
-    @note(:moved_on(before.direction, before.router, before.target()))
-  }
-
-  if @fleet.controller.is_rolling() { @plan_crashes() } else { @call_operator() }
-}
-
-// Notes why the controller has stopped.
-fn Simulation.call_operator(edit self) {
-  proved require @is_idle()
-
-  stopped = @fleet.controller.saved
-  @note(match stopped.status {
-    :held(hold) => :held(stopped.direction, stopped.router, hold)
-    else => :finished(stopped.direction, stopped.config)
-  })
-
-  @plan(@scenario.settings.limit, :operator)
-}
-
 fn Simulation.wake_router(edit self, index: Size) {
   if @down.has(:router(index)) { return }
   before = @fleet.routers[index]
   @fleet.tick_router(index, @now)
   @watch_router(index, before)
-}
-
-fn Simulation.deliver_request(edit self, message: Size) {
-  claim @fleet.controller == old @fleet.controller and @fleet.requests == old @fleet.requests
-  claim every index, node in old @fleet.routers {
-    if @down.has(:router(index)) { @fleet.routers.get(index) == node }
-  }
-
-  claim new_trials_end_at(@now + @scenario.settings.limit, old @fleet.routers, @fleet.routers)
-  claim if (old self).has_its_timers() { @has_its_timers() }
-
-  request = @fleet.requests[message]
-  if @down.has(:router(request.router)) { return @note(:dropped(:request(request), :node_down)) }
-  @wake_router(request.router)  // A timer that's due at this very moment goes first.
-  prove if (old self).has_its_timers() { @has_its_timers() }
-
-  before = @fleet.routers[request.router]
-  delivery = @fleet.deliver_request(message, @now)
-  @note(
-    if delivery == :unheard {
-      :dropped(:request(request), :blocked)
-    } else {
-      :arrived(:request(request))
-    }
-  )
-  @watch_router(request.router, before)
-  prove if (old self).has_its_timers() { @has_its_timers() }
-
-  match delivery {
-    :unheard | :ignored => {}
-    :answer_blocked(report) => @note(:dropped(:report(report), :blocked))
-    :answered(report) => @send(:report(@fleet.reports[report]), :deliver_report(report))
-  }
-}
-
-// Notes how a router has changed, and sets its timer if it has begun a trial.
-fn Simulation.watch_router(edit self, index: Size, before: Router) {
-  proved require if @fleet.routers[index].trial is some(trial) and before.trial != trial {
-    trial.deadline >= @now
-  }
-
-  claim if @fleet.routers[index].trial is some(trial) and before.trial != trial {
-    @agenda.has_timer(index, @now + (trial.deadline - @now))
-  }
-
-  after = @fleet.routers[index]
-  if before.trial is not none and after.trial is none {
-    ended = before.saved.newest_trial
-    @note(
-      if after.saved.was_kept {
-        :trial_kept(index, ended, after.running())
-      } else {
-        :trial_reverted(index, ended, after.running())
-      }
-    )
-  }
-
-  if after.trial is some(trial) and after.trial != before.trial {
-    @note(:trial_started(index, after.saved.newest_trial, trial.config))
-    @plan(trial.deadline - @now, :router_timer(index))
-  }
 }
 
 // Gives the operator their turn, once the controller is up, and carries out their decision.
@@ -357,62 +243,4 @@ fn Simulation.operate(edit self) {
   }
 
   @plan_crashes()
-}
-
-// This is called as each trial begins. Crashes that were spread over the whole run would nearly all
-// hit routers that have nothing to lose. A quick trial may still be over before its crash comes.
-fn Simulation.plan_crashes(edit self) {
-  for node in [Node.controller, Node.router(@fleet.controller.saved.router)] {
-    if happens(edit @rng, @scenario.crash) {
-      delay = @short_or_long(@scenario.network.delay * 3, @scenario.settings.limit)
-      @plan(delay, :crash(node))
-    }
-  }
-}
-
-// A random time that's as likely to be on the one scale as on the other.
-fn Simulation.short_or_long(edit self, short: Duration, long: Duration) -> Duration {
-  longest = if happens(edit @rng, 50) { short } else { long }
-  up_to(edit @rng, longest)
-}
-
-fn Simulation.crash(edit self, node: Node) {
-  claim if (old self).has_its_timers() { @has_its_timers() }
-
-  if @down.has(node) { return }
-  @down.add(node)
-  @note(:crashed(node))
-  downtime = @short_or_long(@scenario.settings.limit / 2, @long_time())
-  @plan(downtime, :restart(node))
-}
-
-fn Simulation.restart(edit self, node: Node) {
-  spec was = old @fleet
-  claim @agenda.items() == old @agenda.items() and @fleet.requests == was.requests
-  claim every other: Node {
-    @down.has(other) == (other != node and (old @down).has(other))
-  }
-
-  claim @fleet.controller
-    == if node == :controller {
-      Controller.boot(was.controller.settings, was.controller.saved, @now)
-    } else {
-      was.controller
-    }
-
-  claim every index, router in was.routers {
-    @fleet.routers.get(index)
-      == if node == :router(index) { Router.boot(router.saved) } else { router }
-  }
-
-  @down.swap_remove(node)
-  @note(:restarted(node))
-  match node {
-    :controller => @fleet.restart_controller(@now)
-    :router(index) => {
-      before = @fleet.routers[index]
-      @fleet.restart_router(index)
-      @watch_router(index, before)
-    }
-  }
 }
