@@ -12,3 +12,7 @@ pub data Scenario {
   crash: Percent,  // each trial's chance of bringing a crash of its router, and of the controller
   seed: Int,
 }
+
+// The "six limits" that users are told of: the most that a straggler is late, or a node is down.
+// That's long enough to outlast a trial and the controller's patience, and to end in a later trial.
+pub fn Scenario.longest_fault(self) -> Duration { @settings.limit * 6 }

@@ -187,9 +187,6 @@ fn Simulation.plan(edit self, delay: Duration, action: Action) {
   @agenda.add(@now + delay, action)
 }
 
-// Long enough to outlast a trial and the controller's patience, and to land in a later trial.
-fn Simulation.long_time(self) -> Duration { @scenario.settings.patience() * 2 }
-
 fn Simulation.wake_controller(edit self) {
   claim @fleet.routers == old @fleet.routers
   claim if (old self).has_its_timers() { @has_its_timers() }

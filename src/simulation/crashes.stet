@@ -24,7 +24,7 @@ fn Simulation.crash(edit self, node: Node) {
   if @down.has(node) { return }
   @down.add(node)
   @note(:crashed(node))
-  downtime = @short_or_long(@scenario.settings.limit / 2, @long_time())
+  downtime = @short_or_long(@scenario.settings.limit / 2, @scenario.longest_fault())
   @plan(downtime, :restart(node))
 }
 

@@ -7,8 +7,7 @@ fn Simulation.send(edit self, message: Message, delivery: Action) {
   claim if (old self).has_its_timers() { @has_its_timers() }
 
   @note(:sent(message))
-  straggler_delay = @long_time()
-  delays = @scenario.network.delays(edit @rng, straggler_delay)
+  delays = @scenario.network.delays(edit @rng, @scenario.longest_fault())
   if delays.is_empty() { @note(:dropped(message, :lost)) }
   for delay in delays { @plan(delay, delivery) }
 }
