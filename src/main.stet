@@ -6,14 +6,19 @@ import ./configs { Config }
 import ./controller { Limit, Settings, Window }
 import ./narration
 import ./network { Delay, Network, Percent }
+import ./outcomes { Verdict, verdict }
 import ./setup { Scenario }
 import ./simulation
 import ./tally { Tally }
 
-const exit_held: u8 = 1
 const exit_output_lost: u8 = 3
 const exit_rule_broken: u8 = 4
-const exit_rollback_held: u8 = 5
+
+table exit_code(ended: Verdict) -> u8 {
+  :all_finished     => 0
+  :rollout_given_up => 1
+  :rollback_held    => 5
+}
 
 // Simulates a controller that rolls out trial configurations to routers, over a bad network.
 data Rollout {
@@ -87,7 +92,7 @@ fn run(scenario: Scenario, options: Run) -> u8 {
     }
   }
 
-  var is_held = false, is_rollback_held = false
+  var code: u8 = 0  // with_stdout can't return a value.
   io.with_stdout(add => {
     ended = audit.play(scenario, entry => {
       is_shown = if entry.event.is_traffic() { options.messages } else { not options.quiet }
@@ -96,12 +101,10 @@ fn run(scenario: Scenario, options: Run) -> u8 {
 
     if not options.quiet { add("\n") }
     add(narration.summary(ended))
-    is_held = ended.operator.outcomes.any(outcome => outcome.ending != :finished)
-    is_rollback_held =
-      ended.operator.outcomes.any(outcome => outcome.ending is :rollback_held(_, _))
+    code = exit_code(verdict(ended.operator.outcomes))
   })
 
-  if is_rollback_held { exit_rollback_held } else if is_held { exit_held } else { 0 }
+  code
 }
 
 fn sweep(take scenario: Scenario, options: Sweep) -> u8 {

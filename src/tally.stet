@@ -2,6 +2,7 @@
 import unicode
 import ./audit
 import ./events { Event }
+import ./outcomes { verdict }
 import ./setup { Scenario }
 
 pub table Count     | label: Str {
@@ -50,10 +51,7 @@ pub fn Tally.add_run(edit self, scenario: Scenario) {
   })
 
   // No event says that a hold was the last, since the operator then does nothing.
-  if ended.operator.outcomes.last()?.ending is some(:rollback_held(_, _)) {
-    @counts.increment(:rollback_held)
-  }
-
+  if verdict(ended.operator.outcomes) == :rollback_held { @counts.increment(:rollback_held) }
   @runs += 1
 }
 
