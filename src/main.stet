@@ -111,14 +111,13 @@ fn sweep(take scenario: Scenario, options: Sweep) -> u8 {
   last_seed = scenario.seed.checked_add(options.runs - 1)
     else return cli.report(cli.invalid("rollout", "--seed is too large for so many --runs"))
 
-  var tally = Tally()
+  var tally = Tally(scenario)
   for seed in scenario.seed..=last_seed {
     scenario.seed = seed
     tally.add_run(scenario)
   }
 
-  shows_windows = scenario.settings.window is not none
-  io.write_stdout(tally.report(shows_rollbacks: scenario.rolls_back, shows_windows: shows_windows))
+  io.write_stdout(tally.report())
   0
 }
 

@@ -712,10 +712,9 @@ test "sweep shows the window's row before the rollbacks', even if no window clos
 }
 
 test "sweep tries each seed from --seed up, once" with scenarios {
-  var tally = Tally()
-  for seed in 5..=7 {
-    tally.add_run(Rollout { command: :configs, seed }.scenario([:dns, :vlan]))
-  }
+  scenario = Rollout { command: :configs }.scenario([:dns, :vlan])
+  var tally = Tally(scenario)
+  for seed in 5..=7 { tally.add_run(Scenario { ..scenario, seed }) }
 
   with_tool(() => {
     expect run_command("sweep dns vlan --seed 5 --runs 3")

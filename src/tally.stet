@@ -20,9 +20,22 @@ pub table Count     | label: Str {
   sent              | "messages sent"
 }
 
-pub type Tally { runs: Int = 0, counts: Map<Count, Int> = Map() }
+fn Count.can_happen_in(self, scenario: Scenario) -> Bool {
+  match self {
+    :held_closed => scenario.settings.window is not none
+    :rollback_finished | :rollback_held => scenario.rolls_back
+    else => true
+  }
+}
 
-pub fn Tally.new() -> Tally { Tally {} }
+// `counts` has the report's rows, in order.
+pub type Tally { runs: Int = 0, counts: Map<Count, Int> }
+
+// An empty tally for runs of this scenario, with any seeds.
+pub fn Tally.new(scenario: Scenario) -> Tally {
+  rows = Count.all.filter(count => count.can_happen_in(scenario))
+  Tally { counts: Map.of(rows, count => (count, 0)) }
+}
 
 fn counted_as(event: Event, reverted_trials: Set<Int>) -> Count? {
   match event {
@@ -55,13 +68,9 @@ pub fn Tally.add_run(edit self, scenario: Scenario) {
   @runs += 1
 }
 
-pub fn Tally.report(self, shows_rollbacks: Bool = false, shows_windows: Bool = false) -> Text {
+pub fn Tally.report(self) -> Text {
   var rows = List<List<Text>>()
-  for count in Count.all {
-    if count is :rollback_finished | :rollback_held and not shows_rollbacks { continue }
-    if count == :held_closed and not shows_windows { continue }
-    rows.push([(@counts.get(count) else 0).with_commas(), count.label])
-  }
+  for count, times in @counts { rows.push([times.with_commas(), count.label]) }
 
   "No rule was broken in {@runs.with_noun("run", "runs")}.\n\n"
     + unicode.format_table(rows, [:right])

@@ -3,20 +3,20 @@ import ./network { Network }
 import ./messages
 
 test "rough runs reach every case that's counted, and break no rule" {
-  var tally = Tally()
   rolls_back = each(false, true)
   window: Window? = each(none, some(60s))
-  for seed in 0..200 {
-    tally.add_run(Scenario {
-      configs: [:dns, :gateway, :ntp, :firewall, :vlan, :shutdown],
-      retries: 1,
-      rolls_back,
-      settings: Settings { routers: 3, limit: 10s, window },
-      network: Network { loss: 30, repeat: 30, straggle: 30, delay: 500ms },
-      crash: 30,
-      seed,
-    })
+  rough = Scenario {
+    configs: [:dns, :gateway, :ntp, :firewall, :vlan, :shutdown],
+    retries: 1,
+    rolls_back,
+    settings: Settings { routers: 3, limit: 10s, window },
+    network: Network { loss: 30, repeat: 30, straggle: 30, delay: 500ms },
+    crash: 30,
+    seed: 0,
   }
+
+  var tally = Tally(rough)
+  for seed in 0..200 { tally.add_run(Scenario { ..rough, seed }) }
 
   for count in Count.all {
     if (count is :rollback_finished | :rollback_held and not rolls_back)
