@@ -21,7 +21,7 @@ table exit_code(ended: Verdict) -> u8 {
 }
 
 // Simulates a controller that rolls out trial configurations to routers, over a bad network.
-data Rollout {
+data CommandLine {
   command: Command,
   routers: Routers = 4,    // how many routers there are
   limit: Limit = 10s,      // how long a trial lasts unless it's confirmed
@@ -54,7 +54,7 @@ type Runs = Int where it >= 1
 type Routers = Int where 1 <= it <= 1_000_000  // Every router and message is kept in memory.
 type Configs = List<Config> where it.size > 0
 
-Rollout is cli.Cli {
+CommandLine is cli.Cli {
   command as "COMMAND",
   loss as "--loss PERCENT",
   repeat as "--repeat PERCENT",
@@ -64,7 +64,7 @@ Rollout is cli.Cli {
 
 Run is cli.Cli { messages as "-m --messages", quiet as "-q --quiet" }
 
-fn Rollout.scenario(self, configs: [Config]) -> Scenario {
+fn CommandLine.scenario(self, configs: [Config]) -> Scenario {
   Scenario {
     configs: copy configs,
     retries: @retries,
@@ -129,7 +129,10 @@ fn help_or_refuse(stop: cli.Error) -> u8 {
 }
 
 fn perform() -> u8 {
-  rollout = cli.read<Rollout>("rollout", prints_help: false) catch e { return help_or_refuse(e) }
+  rollout = cli.read<CommandLine>("rollout", prints_help: false) catch e {
+    return help_or_refuse(e)
+  }
+
   match rollout.command {
     :run(configs, options) => run(rollout.scenario(configs), options)
     :sweep(configs, options) => sweep(rollout.scenario(configs), options)

@@ -556,7 +556,7 @@ test "a window is from 1ms to 1000h" with scenarios {
 
 // No command line breaks a rule, so this uses a fleet with no routers, which never finishes.
 test "run and sweep both fail if a rule is broken" {
-  broken = Rollout { command: :configs, crash: 0, seed: 7 }.scenario([:dns])
+  broken = CommandLine { command: :configs, crash: 0, seed: 7 }.scenario([:dns])
   scenario = Scenario { ..broken, settings: Settings { routers: 0, limit: 10s } }
   expect sweep(scenario, Sweep {}) fails audit.Breach { rule: :holds, at: 0s, seed: 7 }
   expect run(scenario, Run { messages: false, quiet: true }) fails audit.Breach {
@@ -712,7 +712,7 @@ test "sweep shows the window's row before the rollbacks', even if no window clos
 }
 
 test "sweep tries each seed from --seed up, once" with scenarios {
-  scenario = Rollout { command: :configs }.scenario([:dns, :vlan])
+  scenario = CommandLine { command: :configs }.scenario([:dns, :vlan])
   var tally = Tally(scenario)
   for seed in 5..=7 { tally.add_run(Scenario { ..scenario, seed }) }
 
