@@ -305,21 +305,21 @@ const probe: Event = :sent(request(2, :probe))
 const close: Event = :held(:rollout, 0, :window_closed)
 
 // A rollout's window opens at 100s and closes at 160s, and `rest` happens meanwhile or afterwards.
-fn with_window(rest: [(Duration, Event)]) -> Rule? {
+fn after_window_opens(rest: [(Duration, Event)]) -> Rule? {
   var history: List<(Duration, Event)> = [(100s, :rollout_started(:dns))]
   history.extend(rest)
   broken_rule(history, window: 60s)
 }
 
 test "a request may go out until the close, or later for a rollback or the next rollout" {
-  expect with_window([(159_999ms, probe), (160s, close)]) is none
-  expect with_window([
+  expect after_window_opens([(159_999ms, probe), (160s, close)]) is none
+  expect after_window_opens([
     (160s, close),
     (170s, :rollout_started(:ntp)),
     (170s, probe),
     (200s, give_up),
   ]) is none
-  expect with_window([
+  expect after_window_opens([
     (160s, close),
     (170s, roll_back),
     (170s, offer_back),
@@ -328,9 +328,9 @@ test "a request may go out until the close, or later for a rollback or the next 
 }
 
 test "a request at or after the close is noticed, even after a retry or a crash" {
-  expect with_window([(160s, probe)]) == :in_window
-  expect with_window([(130s, give_up), (140s, :retried(0)), (161s, probe)]) == :in_window
-  expect with_window([
+  expect after_window_opens([(160s, probe)]) == :in_window
+  expect after_window_opens([(130s, give_up), (140s, :retried(0)), (161s, probe)]) == :in_window
+  expect after_window_opens([
     (150s, :crashed(:controller)),
     (170s, :restarted(:controller)),
     (170s, probe),
@@ -338,5 +338,5 @@ test "a request at or after the close is noticed, even after a retry or a crash"
 }
 
 test "a rollback that skips the router where the window closed is noticed" {
-  expect with_window([(160s, close), (170s, roll_back), (170s, finish_back)]) == :moves_on
+  expect after_window_opens([(160s, close), (170s, roll_back), (170s, finish_back)]) == :moves_on
 }

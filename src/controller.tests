@@ -9,8 +9,8 @@ fn rolling(window: Window? = none) -> Controller {
   controller
 }
 
-fn offer(router: Size, trial: TrialId) -> Request {
-  Request { router, trial, ask: :offer(:dns, 10s) }
+fn offer(router: Size, trial: TrialId, config: Config = :dns) -> Request {
+  Request { router, trial, ask: :offer(config, 10s) }
 }
 
 // Gives the controller a report at 1ms, and returns what it then sends.
@@ -131,10 +131,6 @@ test "a retry does nothing unless the rollout is held" {
   expect controller == rolling()
 }
 
-fn offer_back(router: Size, trial: TrialId, config: Config = :factory) -> Request {
-  Request { router, trial, ask: :offer(config, 10s) }
-}
-
 // Holds the current trial for this reason. A window has to be an hour long.
 fn Controller.hold(edit self, reason: Hold) {
   _ = match reason {
@@ -163,7 +159,8 @@ test "a rollback begins at the held router unless each trial there was held as r
 
   _ = controller.hear(1, 3, each(Answer.all))
   controller.roll_back(0s)
-  expect controller.tick(0s) == offer_back(if holds == [:reverted, :reverted] { 0 } else { 1 }, 4)
+  expect controller.tick(0s)
+    == offer(if holds == [:reverted, :reverted] { 0 } else { 1 }, 4, :factory)
 }
 
 test "an unknown outcome at an earlier router doesn't count against the held one" {
@@ -173,7 +170,7 @@ test "an unknown outcome at an earlier router doesn't count against the held one
   _ = controller.hear(0, 2, :kept)
   controller.hold(:reverted)
   controller.roll_back(0s)
-  expect controller.tick(0s) == offer_back(0, 4)
+  expect controller.tick(0s) == offer(0, 4, :factory)
 }
 
 test "a rollback goes down to the first router, and can be held and retried on the way" {
@@ -181,8 +178,8 @@ test "a rollback goes down to the first router, and can be held and retried on t
   _ = controller.hear(0, 1, :kept)
   controller.hold(:unknown)
   controller.roll_back(0s)
-  expect controller.hear(1, 2, :kept) == offer_back(1, 3)  // That report was about the change.
-  expect controller.hear(1, 3, :kept) == offer_back(0, 4)
+  expect controller.hear(1, 2, :kept) == offer(1, 3, :factory)  // That report was about the change.
+  expect controller.hear(1, 3, :kept) == offer(0, 4, :factory)
 
   controller.hold(each(Hold.reverted, Hold.unknown))  // A rollback has no window.
   controller.maybe_crash()
@@ -192,7 +189,7 @@ test "a rollback goes down to the first router, and can be held and retried on t
 
   controller.retry(0s)
   controller.maybe_crash()
-  expect controller.tick(0s) == offer_back(0, 5)
+  expect controller.tick(0s) == offer(0, 5, :factory)
   expect controller.hear(0, 5, :kept) is none
   controller.maybe_crash()
   expect controller.has_finished(:rollback) and controller.wake_at() is none
@@ -218,7 +215,7 @@ test "a rollback restores the last rollout that finished, and not one that was r
     controller.hold(:unknown)
     controller.roll_back(0s)
     trial = controller.saved.trial
-    expect controller.tick(0s) == offer_back(0, trial, :dns)
+    expect controller.tick(0s) == offer(0, trial, :dns)
     _ = controller.hear(0, trial, :kept)
   }
 }
@@ -280,6 +277,6 @@ test "a rollback has no window" {
   var controller = rolling(window: 1h)
   controller.hold(:window_closed)
   controller.roll_back(2h)
-  expect controller.tick(2h) == offer_back(0, 2)
+  expect controller.tick(2h) == offer(0, 2, :factory)
   expect controller.tick(4h) is none and controller.saved.status == :held(:unknown)
 }

@@ -28,21 +28,25 @@ test "run tells the story of a rollout that finishes and one that's held" with s
   })
 }
 
+const readme_run_until_restart = """
+     0.000s  operator    starts rolling out vlan
+     0.046s  router 1    starts trial 1 of vlan
+     1.216s  router 1    keeps vlan, as trial 1 is confirmed
+     1.286s  controller  hears that router 1 kept the change
+     2.311s  router 2    starts trial 2 of vlan
+     2.661s  router 2    keeps vlan, as trial 2 is confirmed
+     2.788s  controller  hears that router 2 kept the change
+     2.821s  router 3    crashes
+     7.517s  router 3    restarts
+     7.928s  router 3    starts trial 3 of vlan
+     8.099s  controller  crashes
+    17.928s  router 3    reverts to factory, as trial 3 wasn't confirmed
+    32.636s  controller  restarts
+
+  """
+
 test "the run in README.md goes as it's shown there" with scenarios {
-  stdout = """
-       0.000s  operator    starts rolling out vlan
-       0.046s  router 1    starts trial 1 of vlan
-       1.216s  router 1    keeps vlan, as trial 1 is confirmed
-       1.286s  controller  hears that router 1 kept the change
-       2.311s  router 2    starts trial 2 of vlan
-       2.661s  router 2    keeps vlan, as trial 2 is confirmed
-       2.788s  controller  hears that router 2 kept the change
-       2.821s  router 3    crashes
-       7.517s  router 3    restarts
-       7.928s  router 3    starts trial 3 of vlan
-       8.099s  controller  crashes
-      17.928s  router 3    reverts to factory, as trial 3 wasn't confirmed
-      32.636s  controller  restarts
+  stdout = readme_run_until_restart + """
       32.700s  controller  HOLDS the rollout: router 3 reverted
 
     vlan: held, because router 3 reverted
@@ -139,34 +143,35 @@ test "a hold that a retry got past doesn't count against the run" with scenarios
   })
 }
 
+const vlan_rollback = """
+     0.000s  operator    starts rolling out vlan
+     0.001s  router 1    starts trial 1 of vlan
+     0.005s  router 1    keeps vlan, as trial 1 is confirmed
+     0.006s  controller  hears that router 1 kept the change
+     0.007s  router 2    starts trial 2 of vlan
+     0.011s  router 2    keeps vlan, as trial 2 is confirmed
+     0.012s  controller  hears that router 2 kept the change
+     0.013s  router 3    starts trial 3 of vlan
+    10.013s  router 3    reverts to factory, as trial 3 wasn't confirmed
+    10.014s  controller  HOLDS the rollout: router 3 reverted
+    20.014s  operator    starts rolling back vlan to factory
+    20.015s  router 2    starts trial 4 of factory
+    20.019s  router 2    keeps factory, as trial 4 is confirmed
+    20.020s  controller  hears that router 2 is back on factory
+    20.021s  router 1    starts trial 5 of factory
+    20.025s  router 1    keeps factory, as trial 5 is confirmed
+    20.026s  controller  hears that router 1 is back on factory
+    20.026s  controller  has finished rolling back vlan
+
+  vlan: rolled back to factory, because router 3 reverted
+  routers 1 to 4 run factory
+
+  """
+
 test "a rollback goes down from the router before the one that reverted" with scenarios {
-  stdout = """
-       0.000s  operator    starts rolling out vlan
-       0.001s  router 1    starts trial 1 of vlan
-       0.005s  router 1    keeps vlan, as trial 1 is confirmed
-       0.006s  controller  hears that router 1 kept the change
-       0.007s  router 2    starts trial 2 of vlan
-       0.011s  router 2    keeps vlan, as trial 2 is confirmed
-       0.012s  controller  hears that router 2 kept the change
-       0.013s  router 3    starts trial 3 of vlan
-      10.013s  router 3    reverts to factory, as trial 3 wasn't confirmed
-      10.014s  controller  HOLDS the rollout: router 3 reverted
-      20.014s  operator    starts rolling back vlan to factory
-      20.015s  router 2    starts trial 4 of factory
-      20.019s  router 2    keeps factory, as trial 4 is confirmed
-      20.020s  controller  hears that router 2 is back on factory
-      20.021s  router 1    starts trial 5 of factory
-      20.025s  router 1    keeps factory, as trial 5 is confirmed
-      20.026s  controller  hears that router 1 is back on factory
-      20.026s  controller  has finished rolling back vlan
-
-    vlan: rolled back to factory, because router 3 reverted
-    routers 1 to 4 run factory
-
-    """
   with_tool(() => {
     expect run_command("run vlan --rollback {perfect_network}")
-      == CommandResult { exit_code: 1, stdout }
+      == CommandResult { exit_code: 1, stdout: vlan_rollback }
   })
 }
 
@@ -370,51 +375,14 @@ test "a retry doesn't move the close" with scenarios {
 
 test "a rollout that's held at the close keeps its reason, and its rollback has no window"
     with scenarios {
-  stdout = """
-       0.000s  operator    starts rolling out vlan
-       0.001s  router 1    starts trial 1 of vlan
-       0.005s  router 1    keeps vlan, as trial 1 is confirmed
-       0.006s  controller  hears that router 1 kept the change
-       0.007s  router 2    starts trial 2 of vlan
-       0.011s  router 2    keeps vlan, as trial 2 is confirmed
-       0.012s  controller  hears that router 2 kept the change
-       0.013s  router 3    starts trial 3 of vlan
-      10.013s  router 3    reverts to factory, as trial 3 wasn't confirmed
-      10.014s  controller  HOLDS the rollout: router 3 reverted
-      20.014s  operator    starts rolling back vlan to factory
-      20.015s  router 2    starts trial 4 of factory
-      20.019s  router 2    keeps factory, as trial 4 is confirmed
-      20.020s  controller  hears that router 2 is back on factory
-      20.021s  router 1    starts trial 5 of factory
-      20.025s  router 1    keeps factory, as trial 5 is confirmed
-      20.026s  controller  hears that router 1 is back on factory
-      20.026s  controller  has finished rolling back vlan
-
-    vlan: rolled back to factory, because router 3 reverted
-    routers 1 to 4 run factory
-
-    """
   with_tool(() => {
     expect run_command("run vlan --retries 5 --window 15s --rollback {perfect_network}")
-      == CommandResult { exit_code: 1, stdout }
+      == CommandResult { exit_code: 1, stdout: vlan_rollback }
   })
 }
 
 test "a controller that's down at the close holds the rollout as it restarts" with scenarios {
-  stdout = """
-       0.000s  operator    starts rolling out vlan
-       0.046s  router 1    starts trial 1 of vlan
-       1.216s  router 1    keeps vlan, as trial 1 is confirmed
-       1.286s  controller  hears that router 1 kept the change
-       2.311s  router 2    starts trial 2 of vlan
-       2.661s  router 2    keeps vlan, as trial 2 is confirmed
-       2.788s  controller  hears that router 2 kept the change
-       2.821s  router 3    crashes
-       7.517s  router 3    restarts
-       7.928s  router 3    starts trial 3 of vlan
-       8.099s  controller  crashes
-      17.928s  router 3    reverts to factory, as trial 3 wasn't confirmed
-      32.636s  controller  restarts
+  stdout = readme_run_until_restart + """
       32.636s  controller  HOLDS the rollout: its window closed at router 3
 
     vlan: held, because its window closed at router 3

@@ -1,6 +1,7 @@
 import ./messages { Ask, Request }
 
-// main.tests has whole timelines. These are the lines that none of those spells out.
+// main.tests has whole timelines. These lines are missing from those, or only appear there for
+// router 1 or with other reasons.
 fn sent(ask: Ask) -> Event { :sent(:request(Request { router: 1, trial: 5, ask })) }
 
 expect describe(:retried(1)) == ("operator", "releases the hold, to try router 2 again")
