@@ -1,8 +1,46 @@
-// Scenarios for tests that have to hold of every run.
+// Scenarios for the tests, and a way to run them.
+import ./audit
 import ./configs { Config }
 import ./controller { Limit, Settings, Window }
+import ./events { Entry }
 import ./network { Delay, Network, Percent }
+import ./outcomes { Outcome }
+import ./router { Router }
 import ./setup { Scenario }
+
+pub const perfect = Network { loss: 0, repeat: 0, straggle: 0, delay: 1ms }
+pub const rough = Network { loss: 30, repeat: 30, straggle: 20, delay: 500ms }
+
+pub fn scenario(configs: [Config], network: Network = perfect, seed: Int = 1) -> Scenario {
+  Scenario {
+    configs: copy configs,
+    retries: 0,
+    settings: Settings { routers: 4, limit: 10s },
+    network,
+    crash: 0,
+    seed,
+  }
+}
+
+pub data Run {
+  scenario: Scenario,
+  entries: List<Entry>,
+  outcomes: List<Outcome>,
+  routers: List<Router>,  // as they were left
+}
+
+// Runs to the end. Fails if the audit finds that a rule was broken.
+pub fn run_of(scenario: Scenario) -> Run {
+  var entries = List<Entry>()
+  ended = audit.play(scenario, entry => entries.push(entry))
+  Run { scenario, entries, outcomes: ended.operator.outcomes, routers: ended.fleet.routers }
+}
+
+pub fn Run.without_traffic(self) -> List<Entry> {
+  @entries.filter(entry => not entry.event.is_traffic())
+}
+
+pub fn Run.running(self) -> List<Config> { @routers.map(node => node.running()) }
 
 // These make the lives of trials and messages overlap in every way.
 pub table Pace | limit: Limit | delay: Delay {

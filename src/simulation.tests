@@ -3,37 +3,14 @@ import ./controller { Settings }
 import ./messages { Report, Request }
 import ./network { Network }
 import ./outcomes { HeldAt, Outcome }
-import ./samples { Sample, both_ways, Tenths, stormy_scenarios, stormy_windows, with_window }
-
-const perfect = Network { loss: 0, repeat: 0, straggle: 0, delay: 1ms }
-const rough = Network { loss: 30, repeat: 30, straggle: 20, delay: 500ms }
-
-fn scenario(configs: [Config], network: Network = perfect, seed: Int = 1) -> Scenario {
-  Scenario {
-    configs: copy configs,
-    retries: 0,
-    settings: Settings { routers: 4, limit: 10s },
-    network,
-    crash: 0,
-    seed,
-  }
+import ./samples {
+  Sample, Tenths, both_ways, perfect, rough, run_of, scenario, stormy_scenarios, stormy_windows,
+  with_window,
 }
-
-// Runs to the end, and returns all that happened apart from the messages.
-fn Simulation.finish(edit self) -> List<Entry> {
-  var entries = List<Entry>()
-  while @next() is some(entry) {
-    if not entry.event.is_traffic() { entries.push(entry) }
-  }
-
-  entries
-}
-
-fn Simulation.running(self) -> List<Config> { @fleet.routers.map(node => node.running()) }
 
 test "on a perfect network, a router takes three round trips" {
-  var simulation = Simulation(scenario([:dns]))
-  entries = simulation.finish()
+  run = run_of(scenario([:dns]))
+  entries = run.without_traffic()
   expect entries[1] == Entry { at: 1ms, event: :trial_started(0, 1, :dns) }
   expect entries[2] == Entry { at: 5ms, event: :trial_kept(0, 1, :dns) }
   expect entries[3] == Entry { at: 6ms, event: :moved_on(:rollout, 0, :dns) }
@@ -41,20 +18,19 @@ test "on a perfect network, a router takes three round trips" {
 }
 
 test "a rollout is held at the first router that it cuts off, which reverts at its limit" {
-  var simulation = Simulation(scenario([:dns, :vlan]))
-  entries = simulation.finish()
+  run = run_of(scenario([:dns, :vlan]))
+  entries = run.without_traffic()
   started =
     entries.first_where(entry => entry.event == :trial_started(2, 7, :vlan)) else panic("no trial")
   expect entries.has(Entry { at: started.at + 10s, event: :trial_reverted(2, 7, :dns) })
-  expect simulation.operator.outcomes[1]
+  expect run.outcomes[1]
     == Outcome { config: :vlan, ending: :abandoned(HeldAt { router: 2, reason: :reverted }) }
-  expect simulation.running() == [:vlan, :vlan, :dns, :dns]
+  expect run.running() == [:vlan, :vlan, :dns, :dns]
 }
 
 test "if nothing gets through, the outcome is unknown after each retry" {
-  var simulation =
-    Simulation(Scenario { ..scenario([:dns], Network { ..perfect, loss: 100 }), retries: 1 })
-  expect simulation.finish().map(entry => (entry.at, entry.event)) == [
+  run = run_of(Scenario { ..scenario([:dns], Network { ..perfect, loss: 100 }), retries: 1 })
+  expect run.without_traffic().map(entry => (entry.at, entry.event)) == [
     (0s, :rollout_started(:dns)),
     (30s, :held(:rollout, 0, :unknown)),
     (40s, :retried(0)),
@@ -63,18 +39,17 @@ test "if nothing gets through, the outcome is unknown after each retry" {
 }
 
 test "with enough retries, a harmless change gets through a rough network" (seed: Int) {
-  var simulation = Simulation(Scenario { ..scenario([:gateway, :dns], rough, seed), retries: 50 })
-  _ = simulation.finish()
-  expect simulation.operator.outcomes.map(outcome => outcome.ending)
+  run = run_of(Scenario { ..scenario([:gateway, :dns], rough, seed), retries: 50 })
+  expect run.outcomes.map(outcome => outcome.ending)
     is [:abandoned(HeldAt { router: 0, .. }), :finished]
-  expect simulation.running() == [:dns, :dns, :dns, :dns]
+  expect run.running() == [:dns, :dns, :dns, :dns]
 }
 
 test "a router that crashes in a trial comes back on its confirmed configuration" {
   var interrupted = 0
   for seed in 0..20 {
-    var simulation = Simulation(Scenario { ..scenario([:shutdown], perfect, seed), crash: 100 })
-    entries = simulation.finish()
+    run = run_of(Scenario { ..scenario([:shutdown], perfect, seed), crash: 100 })
+    entries = run.without_traffic()
     for index, entry in entries {
       if entry.event == :trial_reverted(0, 1, :factory)
           and entries[index - 1] == Entry { at: entry.at, event: :restarted(:router(0)) } {
@@ -82,35 +57,25 @@ test "a router that crashes in a trial comes back on its confirmed configuration
       }
     }
 
-    expect simulation.running() == [:factory, :factory, :factory, :factory]
-    expect simulation.operator.outcomes[0].ending is :abandoned(HeldAt { router: 0, .. })
+    expect run.running() == [:factory, :factory, :factory, :factory]
+    expect run.outcomes[0].ending is :abandoned(HeldAt { router: 0, .. })
   }
 
   expect interrupted >= 5
 }
 
 test "with enough retries, a harmless change gets through two crashes per trial" (seed: Int) {
-  var simulation =
-    Simulation(Scenario { ..scenario([:dns], perfect, seed), crash: 100, retries: 100 })
-  _ = simulation.finish()
-  expect simulation.operator.outcomes == [Outcome { config: :dns, ending: :finished }]
-  expect simulation.running() == [:dns, :dns, :dns, :dns]
+  run = run_of(Scenario { ..scenario([:dns], perfect, seed), crash: 100, retries: 100 })
+  expect run.outcomes == [Outcome { config: :dns, ending: :finished }]
+  expect run.running() == [:dns, :dns, :dns, :dns]
 }
 
 test "the seed decides the run" {
-  [first, again, other] = [1, 1, 2].map(seed => {
-    var simulation = Simulation(scenario([:dns], rough, seed))
-    simulation.finish()
-  }) else panic("three runs")
+  [first, again, other] = [1, 1, 2].map(
+    seed => run_of(scenario([:dns], rough, seed)).without_traffic()
+  ) else panic("three runs")
 
   expect first == again and first != other
-}
-
-// Runs to the end, and returns all that happened.
-fn history(scenario: Scenario) -> List<Entry> {
-  var simulation = Simulation(scenario), entries = List<Entry>()
-  while simulation.next() is some(entry) { entries.push(entry) }
-  entries
 }
 
 fn ends_of(message: Message) -> (Node, Node) {
@@ -141,7 +106,7 @@ fn actor(event: Event) -> Node? {
 // A node that's down takes no part in anything, and is back within six limits.
 fn check_downtime(scenario: Scenario) {
   var down_since = Map<Node, Duration>()
-  for entry in history(scenario) {
+  for entry in run_of(scenario).entries {
     if actor(entry.event) is some(node) { expect not down_since.has(node) }
     match entry.event {
       :crashed(node) => down_since[node] = entry.at
@@ -161,7 +126,7 @@ fn check_downtime(scenario: Scenario) {
 // before any request that comes at the same moment.
 fn check_trial_times(scenario: Scenario) {
   var running = Map<Size, (Int, Duration)>(), crashed = Set<Size>()
-  for entry in history(scenario) {
+  for entry in run_of(scenario).entries {
     match entry.event {
       :trial_started(router, trial, _) => {
         running[router] = (trial, entry.at + scenario.settings.limit)
@@ -187,7 +152,7 @@ fn check_trial_times(scenario: Scenario) {
 // and a report that comes at that moment is too late.
 fn check_patience(scenario: Scenario) {
   var give_up_at = 0s
-  for entry in history(scenario) {
+  for entry in run_of(scenario).entries {
     if entry.event is :sent(:request(_)) | :moved_on(_, _, _) | :held(_, _, :reverted) {
       expect entry.at < give_up_at
     }
@@ -201,7 +166,7 @@ fn check_patience(scenario: Scenario) {
 
 // When the operator acts. One more configuration shows when they abandon the last rollout, too.
 fn operator_turns(scenario: Scenario) -> List<Duration> {
-  history(Scenario { ..scenario, configs: scenario.configs + [Config.dns] })
+  run_of(Scenario { ..scenario, configs: scenario.configs + [Config.dns] }).entries
     .filter(entry => is_by_operator(entry.event))
     .map(entry => entry.at)
 }
@@ -216,7 +181,7 @@ fn check_operator(scenario: Scenario) {
   var closes_at: Duration? = none
   var cause = HeldAt { router: 0, reason: :unknown }
   turns = operator_turns(scenario)
-  for entry in history(scenario) {
+  for entry in run_of(scenario).entries {
     if is_by_operator(entry.event) {
       expect entry.at == acts_at or (entry.at > acts_at and is_put_off)
       expect not has_stopped and owes_rollback == (entry.event is :rollback_started(_, _))
@@ -273,9 +238,8 @@ fn check_operator(scenario: Scenario) {
     }
   }
 
-  var simulation = Simulation(scenario)
-  _ = simulation.finish()
-  expect simulation.operator.outcomes == outcomes and not owes_rollback
+  run = run_of(scenario)
+  expect run.outcomes == outcomes and not owes_rollback
   expect outcomes.size == scenario.configs.size or has_stopped
 }
 
@@ -284,7 +248,7 @@ fn check_operator(scenario: Scenario) {
 // rollout follows. Meanwhile the clock never goes back.
 fn check_window(scenario: Scenario) {
   var closes_at: Duration? = none, under_way_at: Size? = none, is_down = false, now = 0s
-  for entry in history(scenario) {
+  for entry in run_of(scenario).entries {
     expect entry.at >= now
     if closes_at is some(close) and entry.at >= close {
       if not is_down and under_way_at is some(router) {
@@ -348,8 +312,12 @@ test "the nodes and the operator keep to their times with a window, in a storm" 
 fn check_same_until_close(scenario: Scenario) {
   window = scenario.settings.window else panic("no window")
   for variant in both_ways(scenario) {
-    plain = history(Scenario { ..variant, settings: Settings { ..variant.settings, window: none } })
-    windowed = history(variant)
+    plain = run_of(Scenario {
+      ..variant,
+      settings: Settings { ..variant.settings, window: none },
+    }).entries
+
+    windowed = run_of(variant).entries
     var closes_at: Duration? = none
     for index in 0..max(plain.size, windowed.size) {
       if windowed.get(index)?.event is some(:held(:rollout, _, :window_closed)) { break }
@@ -373,7 +341,7 @@ test "a run is the same until a close stops something, in a storm" {
 
 test "a window may close at the very moment of any event" {
   stormy = Scenario { ..scenario([:vlan], rough, each(0..8)), retries: 1, crash: 60 }
-  for entry in history(stormy) {
+  for entry in run_of(stormy).entries {
     window = controller.Window.of(entry.at) else continue
     check_timeline(with_window(stormy, window))
     check_same_until_close(with_window(stormy, window))
@@ -381,8 +349,8 @@ test "a window may close at the very moment of any event" {
 }
 
 fn check_same_until_rollback(scenario: Scenario) {
-  plain = history(scenario)
-  rolled_back = history(Scenario { ..scenario, rolls_back: true })
+  plain = run_of(scenario).entries
+  rolled_back = run_of(Scenario { ..scenario, rolls_back: true }).entries
   if rolled_back.find_where(entry => entry.event is :rollback_started(_, _)) is some(start) {
     expect rolled_back[..start] == plain[..start]
   } else {
@@ -399,16 +367,15 @@ test "a run is the same until its first rollback, in a storm" {
 }
 
 test "with enough retries, a rollback gets through a rough network and crashes" (seed: Int) {
-  var simulation = Simulation(Scenario {
+  run = run_of(Scenario {
     ..scenario([:dns, :vlan], rough, seed),
     retries: 50,
     crash: 50,
     rolls_back: true,
   })
 
-  _ = simulation.finish()
-  expect simulation.operator.outcomes[1].ending is :rolled_back(_, :dns)
-  expect simulation.running() == [:dns, :dns, :dns, :dns]
+  expect run.outcomes[1].ending is :rolled_back(_, :dns)
+  expect run.running() == [:dns, :dns, :dns, :dns]
 }
 
 // A simulation that left out a fault would pass everything above, so the rest look for each one.
@@ -420,7 +387,7 @@ const first_offer: Message = :request(Request { router: 0, trial: 1, ask: :offer
 const first_answer: Message = :report(Report { router: 0, trial: 1, answer: :started })
 
 test "a repeated request or report arrives twice" {
-  entries = history(scenario([:dns], Network { ..perfect, repeat: 100 }))
+  entries = run_of(scenario([:dns], Network { ..perfect, repeat: 100 })).entries
   expect times_of(entries, :sent(first_offer)) == [0s]
   expect times_of(entries, :arrived(first_offer)) == [1ms, 1ms]
   expect times_of(entries, :sent(first_answer)) == [1ms, 1ms]
@@ -429,10 +396,10 @@ test "a repeated request or report arrives twice" {
 
 test "a request is repeated every tenth of the limit, and each loss is shown" {
   limit = each(10ms, 10s, 1h)
-  entries = history(Scenario {
+  entries = run_of(Scenario {
     ..scenario([:dns], Network { ..perfect, loss: 100 }),
     settings: Settings { routers: 1, limit },
-  })
+  }).entries
 
   offer: Message = :request(Request { router: 0, trial: 1, ask: :offer(:dns, limit) })
   expect times_of(entries, :sent(offer)) == List.filled_by(30, count => limit / 10 * count)
@@ -442,7 +409,7 @@ test "a request is repeated every tenth of the limit, and each loss is shown" {
 test "a straggler can be nearly six limits late, and no more" {
   var latest = 0s
   for seed in 0..50 {
-    entries = history(scenario([:dns], Network { ..perfect, straggle: 100 }, seed))
+    entries = run_of(scenario([:dns], Network { ..perfect, straggle: 100 }, seed)).entries
     last_sent = times_of(entries, :sent(first_offer)).last() else panic("no offer")
     last_arrived = times_of(entries, :arrived(first_offer)).last() else panic("no arrival")
     latest = max(latest, last_arrived - last_sent)
@@ -457,7 +424,7 @@ test "a router's configuration blocks just the direction that it cuts" {
     (Config.firewall, false, true),
     (Config.gateway, true, false),
   )
-  entries = history(scenario([config]))
+  entries = run_of(scenario([config])).entries
   offer: Message = :request(Request { router: 0, trial: 1, ask: :offer(config, 10s) })
   expect times_of(entries, :arrived(first_answer)).is_empty() != answers
   expect times_of(entries, :dropped(first_answer, :blocked)).is_empty() == answers
@@ -472,16 +439,17 @@ test "a router's configuration blocks just the direction that it cuts" {
 }
 
 test "crashes are planned for each router's trial, and for each retry" {
-  entries = history(Scenario { ..scenario([:dns]), crash: 100, retries: 100 })
+  entries = run_of(Scenario { ..scenario([:dns]), crash: 100, retries: 100 }).entries
   expect not times_of(entries, :crashed(:controller)).is_empty()
   expect not times_of(entries, :crashed(:router(each(0..4)))).is_empty()
 
-  retried = history(Scenario { ..scenario([:shutdown]), crash: 100, retries: 20 })
+  retried = run_of(Scenario { ..scenario([:shutdown]), crash: 100, retries: 20 }).entries
   expect times_of(retried, :crashed(each(Node.controller, Node.router(0)))).size > 10
 }
 
 test "crashes are planned for each trial of a rollback, and for no other router" {
-  entries = history(Scenario { ..scenario([:vlan]), crash: 100, retries: 20, rolls_back: true })
+  entries =
+    run_of(Scenario { ..scenario([:vlan]), crash: 100, retries: 20, rolls_back: true }).entries
   start =
     entries.find_where(entry => entry.event is :rollback_started(_, _)) else panic("no rollback")
   expect not times_of(
@@ -495,8 +463,12 @@ test "crashes are planned for a rollback's first trial, and not if it finishes a
   (network, trials) = each((Network { ..perfect, loss: 100 }, 2), (perfect, 1))
   node = each(Node.controller, Node.router(0))
   crashes = List.filled_by(20, seed => {
-    entries =
-      history(Scenario { ..scenario([:shutdown], network, seed), crash: 100, rolls_back: true })
+    entries = run_of(Scenario {
+      ..scenario([:shutdown], network, seed),
+      crash: 100,
+      rolls_back: true,
+    }).entries
+
     is_unknown = entries.any(entry => entry.event == :held(:rollout, 0, :unknown))
     if is_unknown == (trials == 2) { times_of(entries, :crashed(node)).size } else { 0 }
   })
@@ -509,11 +481,11 @@ test "a trial's crashes come within one limit or three delays, which may be afte
   (delay, longest) = each((200ms, 10s), (4s, 12s))
   var latest = 0s, in_trial = 0, after_trial = 0
   for seed in 0..100 {
-    entries = history(Scenario {
+    entries = run_of(Scenario {
       ..scenario([:dns], Network { ..perfect, delay }, seed),
       settings: Settings { routers: 1, limit: 10s },
       crash: 100,
-    })
+    }).entries
 
     [controller_crash] = times_of(entries, :crashed(:controller)) else panic("one crash")
     [router_crash] = times_of(entries, :crashed(:router(0))) else panic("one crash")
