@@ -1,11 +1,11 @@
 import ./configs { Config }
-import ./controller { Settings }
+import ./controller { Direction, Settings }
 import ./messages { Report, Request }
 import ./network { Network }
-import ./outcomes { HeldAt, Outcome }
+import ./outcomes { Ending, HeldAt, Outcome }
 import ./samples {
-  Sample, Tenths, both_ways, perfect, rough, run_of, scenario, stormy_scenarios, stormy_windows,
-  with_window,
+  Run, Sample, Tenths, both_ways, perfect, rough, run_of, scenario, stormy_scenarios,
+  stormy_windows, with_window,
 }
 
 test "on a perfect network, a router takes three round trips" {
@@ -104,15 +104,15 @@ fn actor(event: Event) -> Node? {
 }
 
 // A node that's down takes no part in anything, and is back within six limits.
-fn check_downtime(scenario: Scenario) {
+fn check_downtime(run: Run) {
   var down_since = Map<Node, Duration>()
-  for entry in run_of(scenario).entries {
+  for entry in run.entries {
     if actor(entry.event) is some(node) { expect not down_since.has(node) }
     match entry.event {
       :crashed(node) => down_since[node] = entry.at
       :restarted(node) => {
         since = down_since.swap_remove(node) else panic("it wasn't down")
-        expect since < entry.at <= since + scenario.settings.limit * 6
+        expect since < entry.at <= since + run.scenario.settings.limit * 6
       }
       :dropped(message, :node_down) => expect down_since.has(ends_of(message).1)
       else => {}
@@ -124,12 +124,12 @@ fn check_downtime(scenario: Scenario) {
 
 // A trial runs for exactly its limit, unless it's kept first or its router crashes. The timer goes
 // before any request that comes at the same moment.
-fn check_trial_times(scenario: Scenario) {
+fn check_trial_times(run: Run) {
   var running = Map<Size, (Int, Duration)>(), crashed = Set<Size>()
-  for entry in run_of(scenario).entries {
+  for entry in run.entries {
     match entry.event {
       :trial_started(router, trial, _) => {
-        running[router] = (trial, entry.at + scenario.settings.limit)
+        running[router] = (trial, entry.at + run.scenario.settings.limit)
         crashed.swap_remove(router)
       }
       :crashed(:router(router)) => crashed.add(router)
@@ -150,16 +150,31 @@ fn check_trial_times(scenario: Scenario) {
 
 // The outcome is unknown exactly three limits after the trial began or the controller restarted,
 // and a report that comes at that moment is too late.
-fn check_patience(scenario: Scenario) {
+fn check_patience(run: Run) {
   var give_up_at = 0s
-  for entry in run_of(scenario).entries {
+  for entry in run.entries {
     if entry.event is :sent(:request(_)) | :moved_on(_, _, _) | :held(_, _, :reverted) {
       expect entry.at < give_up_at
     }
 
     if entry.event is :held(_, _, :unknown) { expect entry.at == give_up_at }
     if is_by_operator(entry.event) or entry.event is :moved_on(_, _, _) | :restarted(:controller) {
-      give_up_at = entry.at + scenario.settings.limit * 3
+      give_up_at = entry.at + run.scenario.settings.limit * 3
+    }
+  }
+}
+
+// The operator acts one limit after the controller stops, or later if it's down.
+fn check_operator_times(run: Run) {
+  var acts_at = 0s, is_put_off = false
+  for entry in run.entries {
+    if is_by_operator(entry.event) {
+      expect entry.at == acts_at or (entry.at > acts_at and is_put_off)
+    } else if entry.event is :held(_, _, _) | :finished(_, _) {
+      acts_at = entry.at + run.scenario.settings.limit
+      is_put_off = false
+    } else if entry.event == :restarted(:controller) {
+      is_put_off = entry.at >= acts_at
     }
   }
 }
@@ -171,84 +186,95 @@ fn operator_turns(scenario: Scenario) -> List<Duration> {
     .map(entry => entry.at)
 }
 
-// The operator acts one limit after the controller stops, or later if it's down. They retry the
-// held router until its retries are spent or its rollout's window has closed. Then they roll back
-// if they're meant to, and start the next configuration unless the rollback was left held.
-fn check_operator(scenario: Scenario) {
-  var outcomes = List<Outcome>(), config = Config.factory, retries = 0
-  var acts_at = 0s, held_at: Size? = none, is_put_off = false
-  var earlier = Config.factory, owes_rollback = false, has_stopped = false
-  var closes_at: Duration? = none
-  var cause = HeldAt { router: 0, reason: :unknown }
-  turns = operator_turns(scenario)
-  for entry in run_of(scenario).entries {
-    if is_by_operator(entry.event) {
-      expect entry.at == acts_at or (entry.at > acts_at and is_put_off)
-      expect not has_stopped and owes_rollback == (entry.event is :rollback_started(_, _))
-    }
+fn start_of_rollout(scenario: Scenario, index: Int) -> Event? {
+  :rollout_started(try scenario.configs.get(index))
+}
+
+// The operator retries the held router until its retries are spent or its rollout's window has
+// closed. Then they roll back if they're meant to, and start the next configuration unless the
+// rollback was left held.
+fn check_operator_choices(run: Run) {
+  plan = run.scenario
+  turns = operator_turns(plan)
+  var owed = start_of_rollout(plan, 0)
+  var started = 0, retries = 0, earlier = Config.factory, closes_at: Duration? = none
+  for entry in run.entries {
+    if is_by_operator(entry.event) { expect owed.take() == entry.event }
 
     match entry.event {
-      :rollout_started(next) => {
-        expect scenario.configs.get(outcomes.size) == next
-        config = next
-        closes_at = scenario.settings.window.map(window => entry.at + window)
+      :rollout_started(_) => {
+        started += 1
         retries = 0
-      }
-      :retried(router) => {
-        expect held_at == router and retries < scenario.retries
-        retries += 1
-      }
-      :moved_on(_, _, _) => retries = 0
-      :held(:rollout, router, hold) => {
-        held_at = router
-        turn = turns.first_where(at => at > entry.at) else panic("the operator never came")
-        if retries == scenario.retries or (closes_at is some(close) and turn >= close) {
-          cause = HeldAt { router, reason: hold }
-          outcomes.push(Outcome { config, ending: :abandoned(cause) })
-          owes_rollback = scenario.rolls_back
-        }
+        closes_at = plan.settings.window.map(window => entry.at + window)
       }
       :rollback_started(_, _) => {
-        expect entry.event == :rollback_started(config, earlier)
-        owes_rollback = false
         retries = 0
+        closes_at = none
       }
-      :held(:rollback, router, hold) => {
-        held_at = router
-        has_stopped = retries == scenario.retries
-        outcomes[outcomes.size - 1].ending = :rollback_held(cause, HeldAt { router, reason: hold })
+      :retried(_) => retries += 1
+      :moved_on(_, _, _) => retries = 0
+      :held(direction, router, _) => {
+        is_too_late = closes_at is some(close) and not turns.any(turn => entry.at < turn < close)
+        owed = if retries < plan.retries and not is_too_late {
+          :retried(router)
+        } else if direction == :rollback {
+          none
+        } else if plan.rolls_back {
+          :rollback_started(plan.configs[started - 1], earlier)
+        } else {
+          start_of_rollout(plan, started)
+        }
       }
-      :finished(:rollback, undone) => {
-        expect undone == config
-        held_at = none
-        outcomes[outcomes.size - 1].ending = :rolled_back(cause, earlier)
+      :finished(direction, config) => {
+        expect config == plan.configs[started - 1]
+        if direction == :rollout { earlier = config }
+        owed = start_of_rollout(plan, started)
       }
-      :finished(:rollout, _) => {
-        earlier = config
-        held_at = none
-        outcomes.push(Outcome { config, ending: :finished })
-      }
-      :restarted(:controller) => is_put_off = entry.at >= acts_at
       else => {}
-    }
-
-    if entry.event is :held(_, _, _) | :finished(_, _) {
-      acts_at = entry.at + scenario.settings.limit
-      is_put_off = false
     }
   }
 
-  run = run_of(scenario)
-  expect run.outcomes == outcomes and not owes_rollback
-  expect outcomes.size == scenario.configs.size or has_stopped
+  expect owed is none
+}
+
+// How a rollout was left, going by all that happened from its start until the next one's.
+fn ending_of(entries: [Entry]) -> Ending? {
+  var cause: HeldAt? = none, ending: Ending? = none, earlier: Config? = none
+  for entry in entries {
+    match entry.event {
+      :finished(:rollout, _) => ending = :finished
+      :held(:rollout, router, reason) => {
+        cause = HeldAt { router, reason }
+        ending = :abandoned(try cause)
+      }
+      :rollback_started(_, target) => earlier = target
+      :finished(:rollback, _) => ending = :rolled_back(try cause, try earlier)
+      :held(:rollback, router, reason) =>
+        ending = :rollback_held(try cause, HeldAt { router, reason })
+      else => {}
+    }
+  }
+
+  ending
+}
+
+// Each rollout that was started has one outcome, which agrees with the timeline.
+fn check_outcomes(run: Run) {
+  parts = run.entries.split_where(entry => entry.event is :rollout_started(_))
+  rollouts = parts[1..]
+  expect run.outcomes.size == rollouts.size
+  for index, outcome in run.outcomes {
+    expect outcome.config == run.scenario.configs[index]
+    expect ending_of(rollouts[index]) == outcome.ending
+  }
 }
 
 // A rollout is held for its window exactly if it's under way at the close. That's the first thing
 // to happen from then on, or else the first after the controller restarts, and nothing more of that
 // rollout follows. Meanwhile the clock never goes back.
-fn check_window(scenario: Scenario) {
+fn check_window(run: Run) {
   var closes_at: Duration? = none, under_way_at: Size? = none, is_down = false, now = 0s
-  for entry in run_of(scenario).entries {
+  for entry in run.entries {
     expect entry.at >= now
     if closes_at is some(close) and entry.at >= close {
       if not is_down and under_way_at is some(router) {
@@ -264,7 +290,7 @@ fn check_window(scenario: Scenario) {
     now = entry.at
     match entry.event {
       :rollout_started(_) => {
-        closes_at = scenario.settings.window.map(window => now + window)
+        closes_at = run.scenario.settings.window.map(window => now + window)
         under_way_at = 0
       }
       :retried(router) => under_way_at = router
@@ -280,11 +306,14 @@ fn check_window(scenario: Scenario) {
 
 fn check_timeline(scenario: Scenario) {
   for variant in both_ways(scenario) {
-    check_downtime(variant)
-    check_trial_times(variant)
-    check_patience(variant)
-    check_operator(variant)
-    check_window(variant)
+    run = run_of(variant)
+    check_downtime(run)
+    check_trial_times(run)
+    check_patience(run)
+    check_operator_times(run)
+    check_operator_choices(run)
+    check_outcomes(run)
+    check_window(run)
   }
 }
 
