@@ -1,44 +1,5 @@
 import ./messages { Answer, Ask, Report, TrialId }
-import ./samples { Sample, Tenths, stormy_scenarios, stormy_windows }
-
-test "no scenario breaks a rule" (sample: Sample) {
-  run = play(sample.scenario(), _ => {})
-  expect run.operator.outcomes.size == 3
-  expect run.fleet.routers.all(node => node.trial is none)
-}
-
-// Unless its last rollback was left held, a run ends with every router on the last finished
-// rollout.
-fn check_with_rollback(scenario: Scenario) {
-  run = play(Scenario { ..scenario, rolls_back: true }, _ => {})
-  expect run.fleet.routers.all(node => node.trial is none)
-  if run.operator.outcomes.last()?.ending is some(:rollback_held(_, _)) { return }
-
-  config =
-    run.operator.outcomes.last_where(outcome => outcome.ending == :finished)?.config else :factory
-  expect run.operator.outcomes.size == 3 and run.fleet.routers.all(node => node.running() == config)
-}
-
-test "no rollback breaks a rule, or leaves the fleet half changed" (sample: Sample) {
-  check_with_rollback(sample.scenario())
-}
-
-test "no rollback breaks a rule, or leaves the fleet half changed, in a storm" {
-  for stormy in stormy_scenarios() { check_with_rollback(stormy) }
-}
-
-fn check_with_window(scenario: Scenario) {
-  expect play(scenario, _ => {}).operator.outcomes.size == 3
-  check_with_rollback(scenario)
-}
-
-test "no window breaks a rule, or spoils a rollback" (sample: Sample, tenths: Tenths) {
-  check_with_window(sample.windowed(tenths))
-}
-
-test "no window breaks a rule, or spoils a rollback, in a storm" {
-  for stormy in stormy_windows() { check_with_window(stormy) }
-}
+import ./samples { Sample }
 
 // No command line gives this scenario. With no routers, the controller never says that it's done.
 test "a run that breaks a rule fails, and names its seed" (sample: Sample) {

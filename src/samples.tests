@@ -50,22 +50,28 @@ pub table Pace | limit: Limit | delay: Delay {
   hopeless     | 1s           | 5s
 }
 
-pub type Few = Int where 1 <= it <= 5
+pub type FewRouters = Int where 1 <= it <= 5
+pub type FewRetries = Int where 0 <= it <= 4
+
+// A window's length in tenths of the limit, so that it often closes just as a timer is due.
+pub type Tenths = Int where 1 <= it <= 200
 
 pub data Sample {
   configs: [Config; 3],
-  routers: Few,
-  retries: Few,
+  routers: FewRouters,
+  retries: FewRetries,
   pace: Pace,
   chances: [Percent; 4],
+  window_tenths: Tenths,
   seed: Int,
 }
 
+// It has no window and no rollback, so that a test can compare it with runs that do.
 pub fn Sample.scenario(self) -> Scenario {
   [loss, repeat, straggle, crash] = @chances
   Scenario {
     configs: copy @configs[..],
-    retries: @retries - 1,
+    retries: @retries,
     settings: Settings { routers: @routers, limit: @pace.limit },
     network: Network { loss, repeat, straggle, delay: @pace.delay },
     crash,
@@ -73,31 +79,17 @@ pub fn Sample.scenario(self) -> Scenario {
   }
 }
 
-// The scenario as it is, and with an operator who rolls back.
-pub fn both_ways(scenario: Scenario) -> List<Scenario> {
-  [scenario, Scenario { ..scenario, rolls_back: true }]
-}
+pub fn Sample.window(self) -> Window { @pace.limit / 10 * @window_tenths }
 
-// Generated samples lean toward mild faults, so these add plenty of crashes and stragglers.
-pub fn stormy_scenarios() -> List<Scenario> {
-  Pace.all.flat_map(pace => List.filled_by(50, seed => {
-    configs: [Config; 3] = [:dns, :gateway, :vlan]
-    Sample { configs, routers: 3, retries: 3, pace, chances: [20, 40, 30, 60], seed }.scenario()
-  }))
-}
-
-pub fn with_window(scenario: Scenario, window: Window) -> Scenario {
-  Scenario { ..scenario, settings: Settings { ..scenario.settings, window } }
-}
-
-// A window's length in tenths of the limit, so that it often closes just as a timer is due.
-pub type Tenths = Int where 1 <= it <= 200
-
-pub fn Sample.windowed(self, tenths: Tenths) -> Scenario {
-  with_window(@scenario(), @pace.limit / 10 * tenths)
-}
-
-pub fn stormy_windows() -> List<Scenario> {
-  stormy_scenarios()
-    .map(stormy => with_window(stormy, stormy.settings.limit / 10 * (1 + stormy.seed * 3)))
+// Generated samples lean toward mild faults, so this has plenty of crashes and stragglers.
+pub fn storm(pace: Pace, seed: Int) -> Sample {
+  Sample {
+    configs: [:dns, :gateway, :vlan],
+    routers: 3,
+    retries: 2,
+    pace,
+    chances: [20, 40, 30, 60],
+    window_tenths: 1 + seed * 3,
+    seed,
+  }
 }

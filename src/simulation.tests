@@ -1,12 +1,9 @@
 import ./configs { Config }
-import ./controller { Direction, Settings }
+import ./controller { Settings, Window }
 import ./messages { Report, Request }
 import ./network { Network }
 import ./outcomes { Ending, HeldAt, Outcome }
-import ./samples {
-  Run, Sample, Tenths, both_ways, perfect, rough, run_of, scenario, stormy_scenarios,
-  stormy_windows, with_window,
-}
+import ./samples { Pace, Run, Sample, perfect, rough, run_of, scenario, storm }
 
 test "on a perfect network, a router takes three round trips" {
   run = run_of(scenario([:dns]))
@@ -304,82 +301,46 @@ fn check_window(run: Run) {
   }
 }
 
-fn check_timeline(scenario: Scenario) {
-  for variant in both_ways(scenario) {
-    run = run_of(variant)
-    check_downtime(run)
-    check_trial_times(run)
-    check_patience(run)
-    check_operator_times(run)
-    check_operator_choices(run)
-    check_outcomes(run)
-    check_window(run)
+// No trial is left running. Unless a rollback was left held, every configuration was tried, and an
+// operator who rolls back leaves every router on the last one that finished.
+fn check_end(run: Run) {
+  expect run.routers.all(node => node.trial is none)
+  if run.outcomes.last()?.ending is some(:rollback_held(_, _)) { return }
+
+  expect run.outcomes.size == run.scenario.configs.size
+  if run.scenario.rolls_back {
+    config = run.outcomes.last_where(outcome => outcome.ending == :finished)?.config else :factory
+    expect run.routers.all(node => node.running() == config)
   }
 }
 
-test "the nodes and the operator keep to their times" (sample: Sample) {
-  check_timeline(sample.scenario())
-}
-
-test "the nodes and the operator keep to their times in a storm" {
-  for stormy in stormy_scenarios() { check_timeline(stormy) }
-}
-
-test "the nodes and the operator keep to their times with a window" (
-  sample: Sample,
-  tenths: Tenths,
-) {
-  check_timeline(sample.windowed(tenths))
-}
-
-test "the nodes and the operator keep to their times with a window, in a storm" {
-  for stormy in stormy_windows() { check_timeline(stormy) }
+fn check_run(run: Run) {
+  check_downtime(run)
+  check_trial_times(run)
+  check_patience(run)
+  check_operator_times(run)
+  check_operator_choices(run)
+  check_outcomes(run)
+  check_window(run)
+  check_end(run)
 }
 
 // The run first differs from one with no window at a hold as a window closed, or at a retry that
 // would have come after the close.
-fn check_same_until_close(scenario: Scenario) {
-  window = scenario.settings.window else panic("no window")
-  for variant in both_ways(scenario) {
-    plain = run_of(Scenario {
-      ..variant,
-      settings: Settings { ..variant.settings, window: none },
-    }).entries
+fn check_same_until_close(plain: [Entry], windowed: [Entry], window: Window) {
+  var closes_at: Duration? = none
+  for index in 0..max(plain.size, windowed.size) {
+    if windowed.get(index)?.event is some(:held(:rollout, _, :window_closed)) { break }
+    entry = plain[index]
+    if entry.event is :retried(_) and closes_at is some(close) and entry.at >= close { break }
 
-    windowed = run_of(variant).entries
-    var closes_at: Duration? = none
-    for index in 0..max(plain.size, windowed.size) {
-      if windowed.get(index)?.event is some(:held(:rollout, _, :window_closed)) { break }
-      entry = plain[index]
-      if entry.event is :retried(_) and closes_at is some(close) and entry.at >= close { break }
-
-      expect windowed.get(index) == entry
-      if entry.event is :rollout_started(_) { closes_at = entry.at + window }
-      if entry.event is :rollback_started(_, _) { closes_at = none }
-    }
+    expect windowed.get(index) == entry
+    if entry.event is :rollout_started(_) { closes_at = entry.at + window }
+    if entry.event is :rollback_started(_, _) { closes_at = none }
   }
 }
 
-test "a run is the same until a close stops something" (sample: Sample, tenths: Tenths) {
-  check_same_until_close(sample.windowed(tenths))
-}
-
-test "a run is the same until a close stops something, in a storm" {
-  for stormy in stormy_windows() { check_same_until_close(stormy) }
-}
-
-test "a window may close at the very moment of any event" {
-  stormy = Scenario { ..scenario([:vlan], rough, each(0..8)), retries: 1, crash: 60 }
-  for entry in run_of(stormy).entries {
-    window = controller.Window.of(entry.at) else continue
-    check_timeline(with_window(stormy, window))
-    check_same_until_close(with_window(stormy, window))
-  }
-}
-
-fn check_same_until_rollback(scenario: Scenario) {
-  plain = run_of(scenario).entries
-  rolled_back = run_of(Scenario { ..scenario, rolls_back: true }).entries
+fn check_same_until_rollback(plain: [Entry], rolled_back: [Entry]) {
   if rolled_back.find_where(entry => entry.event is :rollback_started(_, _)) is some(start) {
     expect rolled_back[..start] == plain[..start]
   } else {
@@ -387,12 +348,36 @@ fn check_same_until_rollback(scenario: Scenario) {
   }
 }
 
-test "a run is the same until its first rollback" (sample: Sample) {
-  check_same_until_rollback(sample.scenario())
+// Runs a scenario as it is, with a rollback, with the window and with both, and compares the runs.
+fn check_every_way(base: Scenario, window: Window) {
+  settings = Settings { ..base.settings, window }
+  plain = run_of(base)
+  rolled_back = run_of(Scenario { ..base, rolls_back: true })
+  windowed = run_of(Scenario { ..base, settings })
+  both = run_of(Scenario { ..base, settings, rolls_back: true })
+
+  check_same_until_rollback(plain.entries, rolled_back.entries)
+  check_same_until_rollback(windowed.entries, both.entries)
+  check_same_until_close(plain.entries, windowed.entries, window)
+  check_same_until_close(rolled_back.entries, both.entries, window)
+  for run in [plain, rolled_back, windowed, both] { check_run(run) }
 }
 
-test "a run is the same until its first rollback, in a storm" {
-  for stormy in stormy_scenarios() { check_same_until_rollback(stormy) }
+test "generated runs pass the audit and every check" (sample: Sample) {
+  check_every_way(sample.scenario(), sample.window())
+}
+
+test "runs with heavy faults pass the audit and every check" {
+  sample = storm(each(Pace.all), each(0..50))
+  check_every_way(sample.scenario(), sample.window())
+}
+
+test "a window may close at the very moment of any event" {
+  base = Scenario { ..scenario([:vlan], rough, each(0..8)), retries: 1, crash: 60 }
+  for entry in run_of(base).entries {
+    window = Window.of(entry.at) else continue
+    check_every_way(base, window)
+  }
 }
 
 test "with enough retries, a rollback gets through a rough network and crashes" (seed: Int) {
