@@ -106,9 +106,10 @@ the held router if any of the rollout's trials there had an unknown outcome or w
 close. A later "reverted" doesn't clear that router, since it may have kept the change unheard and
 then reverted to it.
 
-The nodes' rules are in src/router.stet and src/controller.stet. src/fleet.stet joins them,
-src/simulation.stet chooses what happens next, and src/audit.stet watches. NOTES.md has the rules
-that must always hold, and the choices that the spec left open.
+The rules are in src/router.stet and src/controller.stet, and src/fleet.stet joins them.
+src/simulation.stet chooses what happens next, src/operator.stet makes the operator's decisions, and
+src/audit.stet watches. src/runs.tests has the checks that every run should pass. NOTES.md has the
+rules that must always hold, and the choices that the spec left open.
 
 ## What's proved
 In short, no router keeps a configuration that cuts its link, an unconfirmed trial undoes itself,

@@ -16,7 +16,7 @@ pub data Settings { routers: Size, limit: Limit, window: Window? = none }
 fn Settings.resend_interval(self) -> Duration { @limit / 10 }
 
 // One limit for an earlier trial to end, one for this trial, and one to hear how it went.
-pub fn Settings.patience(self) -> Duration { @limit * 3 }
+fn Settings.patience(self) -> Duration { @limit * 3 }
 
 pub type Hold = reverted | unknown | window_closed
 pub type Direction = rollout | rollback

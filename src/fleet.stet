@@ -111,8 +111,7 @@ pub type Fleet {
     if request.ask is :offer(_, limit) { limit == @controller.settings.limit }
   }
 
-  // The rest are the reasons why the rules about lockouts, done routers and rollbacks go on being
-  // true.
+  // The rest are the reasons why the rules about lockouts, rollouts and rollbacks stay true.
   claim every node in @routers { agrees_with(node, @controller.saved) }
   claim every request in @requests { is_safe(request, @routers, @controller.saved) }
   claim every report in @reports { is_true(report, @routers) }
